@@ -1,0 +1,154 @@
+// Reads an expression, and refuses those that no shapes could make sense of.
+
+must only panic explicitly
+
+import scan
+import unicode
+import ./errors { Error, Span }
+
+pub type Word = name(Text) | number(Int) | ellipsis
+pub data Term { word: Word, span: Span }
+
+// A term that stands alone, or all of those inside one outermost pair of parentheses.
+pub data Item { terms: List<Term>, is_group: Bool, span: Span }
+
+// The axes of one array.
+pub data Pattern { items: List<Item>, span: Span }
+
+pub data Expression { inputs: List<Pattern>, output: Pattern }
+
+// Whether this stands for any number of an array's axes. Every other item stands for one.
+pub fn Item.is_ellipsis(self) -> Bool { not @is_group and @has_ellipsis() }
+
+fn Item.has_ellipsis(self) -> Bool { @terms.any(term => term.word is :ellipsis) }
+
+pub fn parse(text: Str) -> Expression fails Error {
+  var scanner = scan.new(text)
+  var inputs: List<Pattern> = [read_pattern(edit scanner)]
+  while scanner.eat(",") { inputs.push(read_pattern(edit scanner)) }
+  if not scanner.eat("->") {
+    fail :syntax(:missing_arrow, span_since(scanner, scanner.offset()))
+  }
+
+  output = read_pattern(edit scanner)
+  end = scanner.offset()
+  if scanner.eat(",") { fail :syntax(:second_output, span_since(scanner, end)) }
+  if scanner.eat("->") { fail :syntax(:second_arrow, span_since(scanner, end)) }
+
+  expression = Expression { inputs, output }
+  check_ellipses(expression)
+  expression
+}
+
+// Reads up to the next comma or arrow, or to the end of the text.
+fn read_pattern(edit scanner: scan.Scanner) -> Pattern fails Error {
+  claim scanner.remaining() <= old scanner.remaining()
+
+  skip_spaces(edit scanner)
+  start = scanner.offset()
+  var items = List<Item>()
+  while not is_at_pattern_end(scanner) {
+    decreases scanner.remaining()
+
+    items.push(read_item(edit scanner))
+    skip_spaces(edit scanner)
+  }
+
+  check_duplicates(items)
+  Pattern { items, span: Span { start, end: items.last()?.span.end else start } }
+}
+
+// Parentheses inside a group are dropped, since ((a b) c) orders its elements just as (a b c) does.
+fn read_item(edit scanner: scan.Scanner) -> Item fails Error {
+  claim scanner.remaining() <= old scanner.remaining()
+  claim if succeeds { scanner.remaining() < old scanner.remaining() }
+
+  start = scanner.offset()
+  if not scanner.eat("(") {
+    term = read_term(edit scanner)
+    return Item { span: term.span, terms: [term], is_group: false }
+  }
+
+  opening = span_since(scanner, start)
+  var terms = List<Term>(), depth = 1
+  while depth > 0 {
+    decreases scanner.remaining()
+
+    skip_spaces(edit scanner)
+    if is_at_pattern_end(scanner) { fail :syntax(:unclosed_group, opening) }
+    if scanner.eat("(") {
+      depth += 1
+    } else if scanner.eat(")") {
+      depth -= 1
+    } else {
+      terms.push(read_term(edit scanner))
+    }
+  }
+
+  Item { terms, is_group: true, span: span_since(scanner, start) }
+}
+
+fn read_term(edit scanner: scan.Scanner) -> Term fails Error {
+  claim scanner.remaining() <= old scanner.remaining()
+  claim if succeeds { scanner.remaining() < old scanner.remaining() }
+
+  start = scanner.offset()
+  if scanner.eat("...") {
+    return Term { word: :ellipsis, span: span_since(scanner, start) }
+  }
+
+  if scanner.eat(")") { fail :syntax(:unopened_group, span_since(scanner, start)) }
+
+  text = scanner.eat_chars_while(c => c is '0'..='9' | '_' or unicode.is_letter(c))
+  if text.is_empty() {
+    _ = scanner.next()
+    fail :syntax(:unexpected_character, span_since(scanner, start))
+  }
+
+  span = span_since(scanner, start)
+  if not text[0].is_digit() { return Term { word: :name(text), span } }
+  if not text.bytes.all(byte => byte.is_digit()) { fail :syntax(:name_starts_with_digit, span) }
+  number = text.to_int() else fail :syntax(:number_too_large, span)
+  Term { word: :number(number), span }
+}
+
+// A name that's twice in an input would pick out a diagonal, and one that's twice in the output
+// would have to fill the rest of a square with something. No step does either.
+fn check_duplicates(items: [Item]) fails Error {
+  var seen = Map<Text, Span>()
+  for item in items {
+    for term in item.terms {
+      name: Text = match term.word {
+        :name(name) => name
+        :ellipsis => "..."
+        :number(_) => continue
+      }
+
+      if seen.get(name) is some(first) { fail :duplicate_axis(name, first, term.span) }
+      seen[name] = term.span
+    }
+  }
+}
+
+// Only an ellipsis that stands alone in an input can tell how many axes it covers.
+fn check_ellipses(expression: Expression) fails Error {
+  for input in expression.inputs {
+    if input.items.first_where(item => item.is_group and item.has_ellipsis()) is some(item) {
+      fail :syntax(:ellipsis_in_input_group, item.span)
+    }
+  }
+
+  if expression.inputs.any(input => input.items.any(item => item.is_ellipsis())) { return }
+  if expression.output.items.first_where(item => item.has_ellipsis()) is some(item) {
+    fail :syntax(:ellipsis_only_in_output, item.span)
+  }
+}
+
+fn is_at_pattern_end(scanner: scan.Scanner) -> Bool {
+  var ahead = copy scanner
+  ahead.is_at_end() or ahead.eat(",") or ahead.eat("->")
+}
+
+fn skip_spaces(edit scanner: scan.Scanner) { _ = scanner.eat_chars_while(c => c.is_space()) }
+
+fn span_since(scanner: scan.Scanner, start: Size) -> Span { Span { start, end: scanner.offset() } }
