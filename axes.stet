@@ -4,6 +4,16 @@ pub module
 
 import ./src/errors
 
+pub type EllipsisUse = errors.EllipsisUse
+
+pub type InputAxis = errors.InputAxis
+
+pub type Source = errors.Source
+
+pub type WrongRank = errors.WrongRank
+
+pub type WrongInputCount = errors.WrongInputCount
+
 pub type Error = errors.Error
 pub type Span = errors.Span
 pub type SyntaxProblem = errors.SyntaxProblem

@@ -16,10 +16,44 @@ pub table SyntaxProblem   | message: Str {
   ellipsis_only_in_output | "the output has an ellipsis, but no input does"
 }
 
+// Where a size came from.
+pub type Source =
+  | input(InputAxis)
+  | number(Span)
+  // The sizes that the caller passed by name.
+  | given
+
+// One axis of one input, both counted from 0, and the part of the expression that describes it.
+pub data InputAxis { input: Size, axis: Size, span: Span }
+
+// The sizes that an ellipsis covers in one input.
+pub data EllipsisUse { input: Size, sizes: List<Int>, span: Span }
+
+pub data WrongInputCount { expected: Size, actual: Size }
+pub data WrongRank { input: Size, shape: List<Int>, span: Span }
+
 pub type Error =
   | syntax(SyntaxProblem, Span)
   // One array has this name, or the ellipsis, in both of these places.
   | duplicate_axis(Text, Span, Span)
+  | wrong_input_count(WrongInputCount)
+  | wrong_rank(WrongRank)
+  | negative_size(Int, Source)
+  // A size was given for a name that isn't in the expression.
+  | unused_size(Text)
+  // This name is only in the output, and no size was given for it.
+  | missing_size(Text, Span)
+  | ellipsis_conflict(EllipsisUse, EllipsisUse)
+
+pub Source is Shown {
+  fn text(self) -> Text {
+    match self {
+      :input(place) => "axis {place.axis} of input {place.input}"
+      :number(_) => "the expression"
+      :given => "the given sizes"
+    }
+  }
+}
 
 pub Error is Shown {
   fn text(self) -> Text {
@@ -27,6 +61,15 @@ pub Error is Shown {
       :syntax(problem, span) => "at byte {span.start}: {problem.message}"
       :duplicate_axis(name, first, second) =>
         "{name} is used twice in one array, at bytes {first.start} and {second.start}"
+      :wrong_input_count(count) =>
+        "expected {count.expected.with_noun("shape", "shapes")}, but got {count.actual}"
+      :wrong_rank(wrong) =>
+        "input {wrong.input} has the shape {wrong.shape}, which is the wrong number of axes"
+      :negative_size(size, source) => "a size can't be negative, but there's {size} in {source}"
+      :unused_size(name) => "a size was given for {name}, which isn't in the expression"
+      :missing_size(name, _) => "{name} isn't in any input, so its size has to be given"
+      :ellipsis_conflict(first, second) =>
+        "... is {first.sizes} in input {first.input}, but {second.sizes} in input {second.input}"
     }
   }
 }
