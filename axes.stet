@@ -4,6 +4,10 @@ pub module
 
 import ./src/errors
 
+pub type BadGroup = errors.BadGroup
+
+pub type Use = errors.Use
+
 pub type EllipsisUse = errors.EllipsisUse
 
 pub type InputAxis = errors.InputAxis

@@ -26,6 +26,12 @@ pub type Source =
 // One axis of one input, both counted from 0, and the part of the expression that describes it.
 pub data InputAxis { input: Size, axis: Size, span: Span }
 
+// A place that gives an axis its size.
+pub data Use { name: Text, size: Int, source: Source } where size >= 0
+
+// A group in an input, with its size, the axes in it whose sizes are known, and the others' names.
+pub data BadGroup { size: Int, source: Source, known: List<Use>, unknown: List<Text> }
+
 // The sizes that an ellipsis covers in one input.
 pub data EllipsisUse { input: Size, sizes: List<Int>, span: Span }
 
@@ -44,6 +50,14 @@ pub type Error =
   // This name is only in the output, and no size was given for it.
   | missing_size(Text, Span)
   | ellipsis_conflict(EllipsisUse, EllipsisUse)
+  // Two uses of one name disagree about its size.
+  | conflict(Use, Use)
+  // All of a group's sizes are known, and they don't multiply to the input's size.
+  | group_mismatch(BadGroup)
+  // One of a group's sizes is unknown, and the division isn't exact.
+  | uneven_split(BadGroup)
+  // Several of a group's sizes are unknown, or finding the last would mean dividing 0 by 0.
+  | ambiguous_split(BadGroup)
 
 pub Source is Shown {
   fn text(self) -> Text {
@@ -70,6 +84,27 @@ pub Error is Shown {
       :missing_size(name, _) => "{name} isn't in any input, so its size has to be given"
       :ellipsis_conflict(first, second) =>
         "... is {first.sizes} in input {first.input}, but {second.sizes} in input {second.input}"
+      :conflict(first, second) =>
+        "{first.name} is {first.size} in {first.source}, but {second.size} in {second.source}"
+      :group_mismatch(group) => "{group.heading()}, which isn't {group.factors()}"
+      :uneven_split(group) => "{group.heading()}, which isn't a multiple of {group.factors()}"
+      :ambiguous_split(group) =>
+        "{group.heading()}, which isn't enough to find {group.unknown.join(" and ")}"
     }
   }
+}
+
+fn BadGroup.heading(self) -> Text { "{@source} has size {@size}" }
+
+fn BadGroup.factors(self) -> Text {
+  if @known.is_empty() { return "1" }
+  factors = @known.map(use => {
+    if use.source is :number(_) {
+      "{use.size}"
+    } else {
+      "{use.size} ({use.name}, from {use.source})"
+    }
+  })
+
+  factors.join(" * ")
 }
