@@ -1,23 +1,63 @@
-// Plans how to rearrange arrays, from an expression such as "batch (h w) c -> batch c h w".
+// Plans how to rearrange arrays, from an expression such as "batch (h w) c -> batch c h w". It only
+// sees shapes, and leaves the steps for any array library to carry out.
 
 pub module
 
+must only panic explicitly
+
 import ./src/errors
+import ./src/layout
+import ./src/planner
+import ./src/shapes { product }
+import ./src/solver
+import ./src/steps { is_valid }
+import ./src/syntax
 
-pub type BadGroup = errors.BadGroup
-
-pub type Use = errors.Use
-
-pub type EllipsisUse = errors.EllipsisUse
-
-pub type InputAxis = errors.InputAxis
-
-pub type Source = errors.Source
-
-pub type WrongRank = errors.WrongRank
-
-pub type WrongInputCount = errors.WrongInputCount
+pub type Step = steps.Step
+pub type Action = steps.Action
 
 pub type Error = errors.Error
+pub type BadGroup = errors.BadGroup
+pub type EllipsisUse = errors.EllipsisUse
+pub type InputAxis = errors.InputAxis
+pub type Source = errors.Source
 pub type Span = errors.Span
 pub type SyntaxProblem = errors.SyntaxProblem
+pub type Use = errors.Use
+pub type WrongInputCount = errors.WrongInputCount
+pub type WrongRank = errors.WrongRank
+
+pub type Plan {
+  pub readonly input_shapes: List<List<Int>>,
+  pub readonly output_shape: List<Int>,
+  pub readonly steps: List<Step>,
+  // The size of every named axis.
+  pub readonly sizes: Map<Text, Int>,
+}
+
+// Plans an expression for inputs of these shapes. `given` has the sizes that the shapes can't tell,
+// as in `plan("(h w) c -> c h w", [[12, 3]], [("h", 4)])`.
+pub fn plan(expression: Str, input_shapes: [List<Int>], given: [(Str, Int)] = []) -> Plan
+    fails Error {
+  claim if succeeds { result.input_shapes == input_shapes }
+  claim if succeeds { is_valid(input_shapes, result.steps, result.output_shape) }
+
+  // Without sums or repeats, no element is lost or invented.
+  claim if succeeds and result.steps.all(step => not step.action.sums_or_repeats()) {
+    every shape in input_shapes { product(shape) == product(result.output_shape) }
+  }
+
+  laid_out = layout.lay_out(syntax.parse(expression), input_shapes, given)
+  solution = solver.solve(laid_out.equations)
+  (chosen, output_shape) = planner.choose_steps(laid_out, solution)
+  if not is_valid(input_shapes, chosen, output_shape) {
+    panic("the plan's steps don't fit together")
+  }
+
+  var sizes = Map<Text, Int>()
+  for axis, use in solution {
+    if axis is :name(name) { sizes[name] = use.size }
+  }
+
+  Plan { input_shapes, output_shape, steps: chosen, sizes }
+}

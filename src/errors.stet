@@ -58,6 +58,8 @@ pub type Error =
   | uneven_split(BadGroup)
   // Several of a group's sizes are unknown, or finding the last would mean dividing 0 by 0.
   | ambiguous_split(BadGroup)
+  // An array or one of its axes would have these sizes, and their product doesn't fit in an Int.
+  | too_large(List<Int>)
 
 pub Source is Shown {
   fn text(self) -> Text {
@@ -90,6 +92,7 @@ pub Error is Shown {
       :uneven_split(group) => "{group.heading()}, which isn't a multiple of {group.factors()}"
       :ambiguous_split(group) =>
         "{group.heading()}, which isn't enough to find {group.unknown.join(" and ")}"
+      :too_large(sizes) => "the sizes {sizes} make more elements than an Int can count"
     }
   }
 }

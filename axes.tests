@@ -1,0 +1,77 @@
+fn steps_for(expression: Str, shapes: [List<Int>], given: [(Str, Int)] = []) -> List<Text> {
+  plan(expression, shapes, given).steps.map(step => "{step.array} {step.action} {step.shape}")
+}
+
+test "the spec's example splits an axis and moves another" {
+  found = plan("batch (h w) c -> batch c h w", [[8, 20, 3]], [("h", 4)])
+  expect found.output_shape == [8, 3, 4, 5]
+  expect found.sizes == Map.of_pairs([("batch", 8), ("h", 4), ("w", 5), ("c", 3)])
+  expect found.steps == [
+    Step { array: 0, action: :reshape, shape: [8, 4, 5, 3] },
+    Step { array: 0, action: :transpose([0, 3, 1, 2]), shape: [8, 3, 4, 5] },
+  ]
+}
+
+test "a step that would change nothing is left out" {
+  expect steps_for("->", [[]]) == []
+  expect steps_for("(a b) -> (a b)", [[6]], [("a", 2)]) == []
+  expect steps_for("(a b) c -> a (b c)", [[6, 5]], [("a", 2)]) == ["0 reshape [2, 15]"]
+  expect steps_for("1 a -> a () r", [[1, 3]], [("r", 1)]) == ["0 reshape [3, 1, 1]"]
+}
+
+test "an ellipsis can be moved, flattened or summed" {
+  expect steps_for("... c -> c ...", [[2, 3, 4]]) == ["0 transpose([2, 0, 1]) [4, 2, 3]"]
+  expect steps_for("b ... -> b (...)", [[2, 3, 4]]) == ["0 reshape [2, 12]"]
+  expect steps_for("b ... -> b", [[2, 3, 4]]) == ["0 sum([1, 2]) [2]"]
+}
+
+test "axes that the output lacks are summed" {
+  expect steps_for("(h 2) (w 2) -> w h", [[4, 6]])
+    == ["0 reshape [2, 2, 3, 2]", "0 sum([1, 3]) [2, 3]", "0 transpose([1, 0]) [3, 2]"]
+}
+
+test "axes that the inputs lack are repeated" {
+  expect steps_for("h w -> h (w 2) c", [[4, 5]], [("c", 3)])
+    == ["0 reshape [4, 5, 1, 1]", "0 repeat [4, 5, 2, 3]", "0 reshape [4, 10, 3]"]
+}
+
+test "a sum over a shared axis is a matmul" {
+  expect steps_for("i j, j k -> i k", [[2, 3], [3, 4]]) == ["0 matmul(1) [2, 4]"]
+  expect steps_for("... q d, ... k d -> ... q k", [[8, 5, 16], [8, 7, 16]])
+    == ["1 transpose([0, 2, 1]) [8, 16, 7]", "0 matmul(1) [8, 5, 7]"]
+}
+
+test "an axis that only one input has is summed before the inputs meet" {
+  expect steps_for("i a, i b -> i", [[2, 3], [2, 4]])
+    == ["0 sum([1]) [2]", "1 sum([1]) [2]", "0 multiply(1) [2]"]
+}
+
+test "an axis is kept until its last input" {
+  expect steps_for("i, i, i ->", [[3], [3], [3]]) == [
+    "0 multiply(1) [3]",
+    "0 reshape [1, 3]",
+    "2 reshape [3, 1]",
+    "0 matmul(2) [1, 1]",
+    "0 reshape []",
+  ]
+}
+
+test "an outer product repeats both inputs" {
+  expect steps_for("i, j -> i j", [[2], [3]]) == [
+    "0 reshape [2, 1]",
+    "0 repeat [2, 3]",
+    "1 reshape [1, 3]",
+    "1 repeat [2, 3]",
+    "0 multiply(1) [2, 3]",
+  ]
+}
+
+test "no array may have more elements than an Int can count" {
+  huge = 1 << 32
+  expect plan("a -> a", [[Int.max_value()]]).output_shape == [Int.max_value()]
+  expect plan("a b -> b a", [[huge, huge]]) fails :too_large(_)
+  expect plan("a -> a 4294967296", [[huge]]) fails :too_large(_)
+  expect plan("a, b, a, b ->", [[huge], [huge], [huge], [huge]]) fails :too_large(_)
+  expect plan("a b z -> z b a", [[huge, huge, 0]]).output_shape == [0, huge, huge]
+  expect plan("a b z -> (a b) z", [[huge, huge, 0]]) fails :too_large(_)
+}

@@ -1,0 +1,138 @@
+// Chooses the steps that take a layout's inputs to its output.
+
+must only panic explicitly
+
+import ./errors { Error }
+import ./layout { Axis, Group, Layout }
+import ./shapes { element_count }
+import ./solver { Sizes }
+import ./steps { Action, Step }
+
+// An array partway through the plan. Its elements are ordered by `axes`, however `shape` groups
+// them, so it's only reshaped when a step needs that.
+type Operand { array: Size, axes: List<Axis>, shape: List<Int> }
+
+type Planner { sizes: read Sizes, steps: List<Step> = [] }
+
+// Returns the steps and the output's shape.
+pub fn choose_steps(layout: Layout, sizes: Sizes) -> (List<Step>, List<Int>) fails Error {
+  var planner = Planner { sizes }
+  output_shape = planner.shape_of(layout.output)
+  output_axes = layout.output.flatten()
+
+  // An axis is summed as early as it can be, which is after the last input that has it.
+  var last_use = Map<Axis, Size>()
+  for input, groups in layout.inputs {
+    for axis in groups.flatten() { last_use[axis] = input }
+  }
+
+  for axis in output_axes { last_use[axis] = layout.inputs.size }
+
+  var product: Operand? = none
+  for input, groups in layout.inputs {
+    var operand = Operand { array: input, axes: groups.flatten(), shape: planner.shape_of(groups) }
+    finished = Set.of(operand.axes.filter(axis => last_use.get(axis) == input))
+    if edit product is some(left) {
+      planner.sum(edit operand, finished.difference(Set.of(left.axes)))
+      planner.combine(edit left, operand, finished)
+    } else {
+      planner.sum(edit operand, finished)
+      product = operand
+    }
+  }
+
+  var output = product else panic("an expression has at least one input")
+  planner.expand(edit output, output_axes)
+  planner.reshape(edit output, output_shape)
+  (take planner.steps, output_shape)
+}
+
+fn Planner.sum(edit self, edit operand: Operand, summed: Set<Axis>) fails Error {
+  if summed.is_empty() { return }
+
+  var positions = List<Int>()
+  for at, axis in operand.axes {
+    if summed.has(axis) { positions.push(at) }
+  }
+
+  @reshape(edit operand, @sizes_of(operand.axes))
+  operand.axes.retain(axis => not summed.has(axis))
+  @add(edit operand, :sum(positions), @sizes_of(operand.axes))
+}
+
+// Multiplies `right` into `left`, and sums over the finished axes that they share.
+fn Planner.combine(edit self, edit left: Operand, take right: Operand, finished: Set<Axis>)
+    fails Error {
+  in_left = Set.of(left.axes)
+  in_right = Set.of(right.axes)
+  columns = right.axes.filter(axis => not in_left.has(axis))
+  summed = left.axes.filter(axis => finished.has(axis))
+  if summed.is_empty() {
+    axes = left.axes + columns
+    @expand(edit left, axes)
+    @expand(edit right, axes)
+    @reshape(edit left, @sizes_of(axes))
+    @reshape(edit right, @sizes_of(axes))
+    @add(edit left, :multiply(right.array), @sizes_of(axes))
+    return
+  }
+
+  // Multiplying and then summing would need an array of every product. A matmul doesn't.
+  batch = left.axes.filter(axis => in_right.has(axis) and not finished.has(axis))
+  rows = left.axes.filter(axis => not in_right.has(axis))
+  @transpose(edit left, batch + rows + summed)
+  @reshape(edit left, @sizes_of(batch) + @shape_of([rows, summed]))
+  @transpose(edit right, batch + summed + columns)
+  @reshape(edit right, @sizes_of(batch) + @shape_of([summed, columns]))
+  left.axes = batch + rows + columns
+  @add(edit left, :matmul(right.array), @sizes_of(batch) + @shape_of([rows, columns]))
+}
+
+// Puts the operand's axes in the order of `axes`, and repeats it along those that it lacks.
+fn Planner.expand(edit self, edit operand: Operand, axes: [Axis]) fails Error {
+  present = Set.of(operand.axes)
+  @transpose(edit operand, axes.filter(axis => present.has(axis)))
+  operand.axes = axes
+
+  narrow = axes.map(axis => if present.has(axis) { @size_of(axis) } else { 1 })
+  wide = @sizes_of(axes)
+  if narrow == wide { return }
+  @reshape(edit operand, narrow)
+  @add(edit operand, :repeat, wide)
+}
+
+fn Planner.transpose(edit self, edit operand: Operand, axes: [Axis]) fails Error {
+  if operand.axes == axes { return }
+
+  var position = Map<Axis, Int>()
+  for at, axis in operand.axes { position[axis] = at }
+  order = axes.map(axis => position.get(axis) else panic("only the order of the axes changes"))
+
+  @reshape(edit operand, @sizes_of(operand.axes))
+  operand.axes = axes
+  @add(edit operand, :transpose(order), @sizes_of(axes))
+}
+
+fn Planner.reshape(edit self, edit operand: Operand, shape: [Int]) fails Error {
+  if operand.shape != shape { @add(edit operand, :reshape, shape) }
+}
+
+fn Planner.add(edit self, edit operand: Operand, take action: Action, shape: [Int]) fails Error {
+  _ = count(shape)
+  operand.shape = shape
+  @steps.push(Step { array: operand.array, action, shape })
+}
+
+fn Planner.shape_of(self, groups: [Group]) -> List<Int> fails Error {
+  shape = groups.map(group => count(@sizes_of(group)))
+  _ = count(shape)
+  shape
+}
+
+fn Planner.sizes_of(self, axes: [Axis]) -> List<Int> { axes.map(axis => @size_of(axis)) }
+
+fn Planner.size_of(self, axis: Axis) -> Int {
+  @sizes.get(axis)?.size else panic("every axis is in an equation")
+}
+
+fn count(sizes: [Int]) -> Int fails Error { element_count(sizes) else fail :too_large(sizes) }
