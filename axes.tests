@@ -75,3 +75,45 @@ test "no array may have more elements than an Int can count" {
   expect plan("a b z -> z b a", [[huge, huge, 0]]).output_shape == [0, huge, huge]
   expect plan("a b z -> (a b) z", [[huge, huge, 0]]) fails :too_large(_)
 }
+
+fn explained(expression: Str, shapes: [List<Int>], given: [(Str, Int)] = []) -> Text {
+  _ = plan(expression, shapes, given) catch e { return e.explain(expression) }
+  "accepted"
+}
+
+test "a conflict underlines both uses" {
+  expect explained("row mid, mid col -> row col", [[2, 3], [4, 5]]) == """
+    mid is 3 in axis 1 of input 0, but 4 in axis 0 of input 1
+      row mid, mid col -> row col
+          ^^^  ^^^
+    """
+}
+
+test "a bad split underlines the group, and where its sizes came from" {
+  expect explained("(h w), h -> w", [[12], [5]]) == """
+    axis 0 of input 0 has size 12, which isn't a multiple of 5 (h, from axis 0 of input 1)
+      (h w), h -> w
+      ^^^^^  ^
+    """
+}
+
+// Each case has the expression as it's shown, and the marks below it.
+test "the marks line up under any fault" {
+  expect explained("a b", []).ends_with("\n  a b\n     ^")
+  expect explained("幅\té\né -> 幅", []).ends_with("\n  幅 é é -> 幅\n     ^ ^")
+  expect explained("a \u{1b} -> a", []).ends_with("\n  a \u{fffd} -> a\n    ^")
+  expect explained("a, b c -> a", [[1], [2]]).ends_with("\n  a, b c -> a\n     ^^^")
+  expect explained("..., ... ->", [[1], [2]]).ends_with("\n  ..., ... ->\n  ^^^  ^^^")
+  expect explained("a -> a b", [[1]]).ends_with("\n  a -> a b\n         ^")
+  expect explained("a -> a", [[1]], [("a", 2)]).ends_with("\n  a -> a\n  ^")
+  expect explained("a -> a", []) == "expected 1 shape, but got 0\n  a -> a"
+}
+
+test "any text is planned or explained" (text: Text, shapes: List<List<Int>>) {
+  expect not explained(text, shapes).is_empty()
+}
+
+test "any sizes are planned or explained" (a: Int, b: Int, c: Int, given: Int) {
+  expression = each("(a b) ..., b -> (... a) r", "a (r b), c -> (c b a)", "a b, (b r) -> r 3 a")
+  expect not explained(expression, [[a, b], [c]], [("r", given)]).is_empty()
+}

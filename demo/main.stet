@@ -6,7 +6,7 @@ import ./grid { Grid, carry_out }
 fn show(title: Str, expression: Str, inputs: [Grid], given: [(Str, Int)] = []) {
   Console.print("{title}: {expression}")
   plan = axes.plan(expression, inputs.map(input => input.shape), given) catch e {
-    Console.print("{e}\n")
+    Console.print(e.explain(expression))
     return
   }
 

@@ -1,5 +1,7 @@
 // Why an expression or its shapes were refused.
 
+import unicode
+
 // The bytes `start..end` of an expression.
 pub data Span { start: Size, end: Size }
 
@@ -60,6 +62,50 @@ pub type Error =
   | ambiguous_split(BadGroup)
   // An array or one of its axes would have these sizes, and their product doesn't fit in an Int.
   | too_large(List<Int>)
+
+// The parts of the expression that are at fault. A given size isn't written there, so it has none.
+pub fn Error.spans(self) -> List<Span> {
+  match self {
+    :syntax(_, span) | :missing_size(_, span) => [span]
+    :duplicate_axis(_, first, second) => [first, second]
+    :wrong_rank(wrong) => [wrong.span]
+    :negative_size(_, source) => source.spans()
+    :ellipsis_conflict(first, second) => [first.span, second.span]
+    :conflict(first, second) => first.source.spans() + second.source.spans()
+    :group_mismatch(group) | :uneven_split(group) | :ambiguous_split(group) =>
+      group.source.spans() + group.known.flat_map(use => use.source.spans())
+    :wrong_input_count(_) | :unused_size(_) | :too_large(_) => []
+  }
+}
+
+// Returns the message, and below it the expression that was refused, with its faults underlined.
+pub fn Error.explain(self, expression: Str) -> Text {
+  spans = @spans().sorted_by(span => span.start)
+  var line = "", marks = "", next = 0, marked_until = 0
+
+  // The extra space is for a fault at the very end.
+  for (at, c) in unicode.char_indices("{expression} ") {
+    for span in spans[next..] {
+      if span.start > at { break }
+      marked_until = max(marked_until, max(span.end, span.start + 1))
+      next += 1
+    }
+
+    shown = if c.is_space() { ' ' } else if c.is_unsafe_to_print() { '\u{fffd}' } else { c }
+    line.push_char(shown)
+    marks.add((if at < marked_until { "^" } else { " " }).repeat(unicode.char_width(shown)))
+  }
+
+  "{self}\n  {line.trim_end()}\n  {marks}".trim_end()
+}
+
+fn Source.spans(self) -> List<Span> {
+  match self {
+    :input(place) => [place.span]
+    :number(span) => [span]
+    :given => []
+  }
+}
 
 pub Source is Shown {
   fn text(self) -> Text {
