@@ -12,3 +12,15 @@
 4. Every step fits the array that it's applied to, and the last one leaves the output shape that I was told.
 5. Carrying out the steps puts each element where the expression says.
 6. A bad expression or shape gets an error, and never a crash or a number that has wrapped around.
+
+## Other rules
+- A name is made of letters in any script, the digits 0 to 9 and `_`, and can't start with a digit. Case matters, and `_` is an ordinary name.
+- Parentheses may nest, and `((a b) c)` means `(a b c)`.
+- The arrow is required, and there's one output. An empty pattern is a scalar, so `a ->` sums everything.
+- An array has at most one ellipsis, and an input's can't be inside parentheses. The output may only have one if an input does.
+- Nothing is broadcast between inputs. A size of 1 conflicts with any other size, and the ellipsis covers the same sizes in each input that has one.
+- A size may be 0, but not negative. A group of size 0 with a known axis of size 0 says nothing about its other axes, so their sizes have to come from elsewhere.
+- A group with two unknown sizes is refused, even if its size is 1.
+- A given size has to name an axis in the expression. It may repeat what a shape says, and is then checked against it.
+- Every array in a plan, including those partway through, must have sizes and an element count that fit in an Int.
+- Errors count inputs, axes and bytes from 0.
