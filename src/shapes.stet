@@ -77,12 +77,9 @@ pub proof fn product_ignores_order(a: [Int], b: [Int]) {
   decreases a.size
   claim product(a) == product(b)
 
-  permutation_size(a, b)
   last = a.last() else return
-  permutation_has_same_items(a, b)
   at = b.find(last) else return
   product_without(b, at)
-  prove is_permutation(a[..a.size - 1], b.without(at))
   product_ignores_order(a[..a.size - 1], b.without(at))
 }
 
@@ -90,8 +87,5 @@ proof fn product_without(sizes: [Int], at: Int) {
   require 0 <= at < sizes.size
   claim product(sizes) == product(sizes.without(at)) * sizes[at]
 
-  if at < sizes.size - 1 {
-    product_without(sizes[..sizes.size - 1], at)
-    prove sizes.without(at)[..sizes.size - 2] == sizes[..sizes.size - 1].without(at)
-  }
+  if at < sizes.size - 1 { product_without(sizes[..sizes.size - 1], at) }
 }

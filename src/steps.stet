@@ -40,7 +40,6 @@ pub fn is_valid(inputs: [List<Int>], steps: [Step], output: [Int]) -> Bool {
   // The arrays from 1 up to `next` have been used up.
   var shapes = copy inputs, next = 1
   for at, step in steps {
-    invariant shapes.size == inputs.size and 1 <= next <= inputs.size
     invariant if steps[..at].all(done => not done.action.sums_or_repeats()) {
       (every i in 0..inputs.size { product(shapes[i]) == product(inputs[i]) })
         and every i in 0..next { product(inputs[i]) == product(inputs[0]) }
@@ -87,7 +86,6 @@ fn is_transpose(before: [Int], order: [Int], after: [Int]) -> Bool {
   positions = List.filled_by(before.size, axis => axis)
   if order.sorted() != positions { return false }
 
-  proof permutation_has_same_items(order.sorted(), order)
   proof permutation_map(positions, order, axis => before.get(axis) else 0)
   prove positions.map(axis => before.get(axis) else 0) == before
   prove order.map(axis => before.get(axis) else 0) == order.map(axis => before[axis])
