@@ -11,7 +11,7 @@ fn main() {
   // The shapes can't tell how 20 splits into h and w, so h is given.
   plan = axes.plan("batch (h w) c -> batch c h w", [[8, 20, 3]], [("h", 4)])
   Console.print("w is {plan.sizes["w"]}, and the output is {plan.output_shape}")
-  for step in plan.steps { Console.print("{step.action} to {step.shape}") }
+  for step in plan.steps { Console.print("{step}") }
 
   expression = "row mid, mid col -> row col"
   _ = axes.plan(expression, [[2, 3], [4, 5]]) catch e { Console.print(e.explain(expression)) }
@@ -19,8 +19,8 @@ fn main() {
 ```
 ```text
 w is 5, and the output is [8, 3, 4, 5]
-reshape to [8, 4, 5, 3]
-transpose([0, 3, 1, 2]) to [8, 3, 4, 5]
+array 0: reshape to [8, 4, 5, 3]
+array 0: transpose([0, 3, 1, 2]) to [8, 3, 4, 5]
 mid is 3 in axis 1 of input 0, but 4 in axis 0 of input 1
   row mid, mid col -> row col
       ^^^  ^^^

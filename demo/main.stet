@@ -10,9 +10,7 @@ fn show(title: Str, expression: Str, inputs: [Grid], given: [(Str, Int)] = []) {
     return
   }
 
-  for step in plan.steps {
-    Console.print("  array {step.array}: {step.action} to {step.shape}")
-  }
+  for step in plan.steps { Console.print("  {step}") }
 
   Console.print("  result {plan.output_shape}: {carry_out(plan, inputs).elements}\n")
 }

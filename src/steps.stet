@@ -23,6 +23,23 @@ pub type Action =
   // [..., k, n] give [..., m, n]. The earlier axes are the same in both.
   | matmul(Size)
 
+pub Step is Shown {
+  fn text(self) -> Text { "array {@array}: {@action} to {@shape}" }
+}
+
+pub Action is Shown {
+  fn text(self) -> Text {
+    match self {
+      :reshape => "reshape"
+      :transpose(order) => "transpose({order})"
+      :sum(axes) => "sum({axes})"
+      :repeat => "repeat"
+      :multiply(other) => "multiply({other})"
+      :matmul(other) => "matmul({other})"
+    }
+  }
+}
+
 pub table Action.sums_or_repeats(self) -> Bool {
   :sum(_) or :matmul(_) or :repeat          => true
   :reshape or :transpose(_) or :multiply(_) => false
