@@ -60,6 +60,7 @@ Inputs are combined from left to right, with no search for a cheaper order, so p
 - The solver only succeeds if one size for each axis meets every given size and every axis of every input. Reading those from the expression and the shapes is only tested.
 - A group's last unknown size is the only one that multiplies out exactly, and the division is only refused when no size fits or every size does. That a group waits until it has just one unknown is only tested.
 - Element counts are exact, and never wrap around.
+- No expression or shape makes planning loop forever.
 
 **Checked on every call:** each step fits the arrays that it's applied to, every input is used once, and the last step leaves the output's shape. A plan that failed this check would be a bug, and panics.
 

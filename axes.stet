@@ -39,6 +39,7 @@ pub type Plan {
 // as in `plan("(h w) c -> c h w", [[12, 3]], [("h", 4)])`.
 pub fn plan(expression: Str, input_shapes: [List<Int>], given: [(Str, Int)] = []) -> Plan
     fails Error {
+  claim terminates
   claim if succeeds { result.input_shapes == input_shapes }
   claim if succeeds { is_valid(input_shapes, result.steps, result.output_shape) }
 
