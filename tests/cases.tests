@@ -1,0 +1,175 @@
+// Writes random expressions, and remembers what each part means and where it was put. So a test
+// knows the right answer without calling anything in the package.
+
+import axes { Span }
+import random
+
+// An axis is a position in `labels` and `sizes`. The names come first, then the axes that the
+// ellipsis covers, and then the numbers.
+pub data Case {
+  expression: Text = "",
+  labels: List<Text>,
+  sizes: List<Int>,
+  covered: List<Int>,
+  inputs: List<Pattern> = [],
+  output: Pattern = Pattern { items: [], span: Span { start: 0, end: 0 } },
+  given: List<Int> = [],
+}
+
+pub data Pattern { items: List<Item>, span: Span }
+pub data Item { terms: List<Term>, is_bare: Bool, span: Span }
+pub data Term { axis: Int, span: Span }
+
+pub const names: List<Text> = ["a", "A", "b_2", "é", "幅"]
+
+// A term has this in place of an axis.
+pub const ellipsis = -1
+
+const most_inputs = 6
+const most_numbers = 4
+
+pub fn random_case(seed: u32) -> Case {
+  var rng = random.new(seed)
+  covered = List.filled_by(rng.below(3), at => names.size + at)
+  var case = Case {
+    labels: names + covered.map(axis => "...[{axis - names.size}]"),
+    sizes: List.filled_by(names.size + covered.size, _ => random_size(edit rng)),
+    covered,
+  }
+
+  input_count = 1 + rng.below(if rng.chance(0.75) { 3 } else { most_inputs })
+  arrays = case.choose_axes(edit rng, input_count)
+  for input, array in arrays[..input_count] {
+    if input > 0 { case.expression.add(",") }
+    pattern = case.write_pattern(edit rng, array, is_output: false)
+    case.inputs.push(pattern)
+  }
+
+  case.expression.add("->")
+  case.output = case.write_pattern(edit rng, arrays[input_count], is_output: true)
+  case.given = case.used().filter(axis => is_name(axis) and rng.chance(0.6))
+  case
+}
+
+fn random_size(edit rng: random.Rng) -> Int { [0, 1, 1, 2, 2, 2, 2, 2, 3, 3, 3, 3][rng.below(12)] }
+
+// Returns the axes of each input, and then those of the output.
+fn Case.choose_axes(edit self, edit rng: random.Rng, input_count: Int) -> List<List<Int>> {
+  var arrays = List<List<Int>>()
+  for array in 0..=input_count {
+    var chosen = List.filled_by(names.size, axis => axis).filter(_ => rng.chance(0.55))
+    may_have_ellipsis = array < input_count or arrays.flatten().has(ellipsis)
+    if may_have_ellipsis and rng.chance(0.5) { chosen.push(ellipsis) }
+    arrays.push(chosen)
+  }
+
+  for _ in 0..rng.below(most_numbers + 1) {
+    size = random_size(edit rng)
+    array = rng.below(arrays.size)
+    arrays[array].push(@sizes.size)
+    @sizes.push(size)
+    @labels.push("{size}")
+  }
+
+  for edit array in arrays { rng.shuffle(edit array) }
+  arrays
+}
+
+fn Case.write_pattern(
+  edit self,
+  edit rng: random.Rng,
+  take left: List<Int>,
+  is_output: Bool,
+) -> Pattern {
+  var items = List<Item>()
+  while not left.is_empty() {
+    var count = min([0, 1, 1, 1, 1, 2, 2, 3, 4][rng.below(9)], left.size)
+    if not is_output and left.last_items(count).has(ellipsis) { count = 1 }
+    group = left.split_off(left.size - count)
+    is_bare = count == 1 and ((group == [ellipsis] and not is_output) or rng.chance(0.8))
+
+    @write_gap(edit rng)
+    if is_bare {
+      term = @write_term(edit rng, group[0])
+      items.push(Item { span: term.span, terms: [term], is_bare })
+    } else {
+      start = @expression.size
+      terms = @write_group(edit rng, group)
+      items.push(Item { terms, is_bare, span: Span { start, end: @expression.size } })
+    }
+  }
+
+  @write_gap(edit rng)
+  start = items.first()?.span.start else @expression.size
+  Pattern { items, span: Span { start, end: items.last()?.span.end else start } }
+}
+
+// Writes the axes in parentheses, with more parentheses around some runs of them.
+fn Case.write_group(edit self, edit rng: random.Rng, group: [Int]) -> List<Term> {
+  var terms = List<Term>()
+  @expression.add("(")
+  while terms.size < group.size {
+    rest = group[terms.size..]
+    if rng.chance(0.25) {
+      @write_gap(edit rng)
+      count = rng.below(rest.size + 1)
+      terms += @write_group(edit rng, rest[..count])
+    } else {
+      terms.push(@write_term(edit rng, rest[0]))
+    }
+  }
+
+  @write_gap(edit rng)
+  @expression.add(")")
+  terms
+}
+
+fn Case.write_term(edit self, edit rng: random.Rng, axis: Int) -> Term {
+  // Two words need a space between them.
+  last = @expression.bytes.last() else ' '
+  if axis != ellipsis and not " \t\n(),.".has(last) and last != '>' { @expression.add(" ") }
+
+  start = @expression.size
+  if @is_number(axis) and rng.chance(0.1) { @expression.add("0") }
+  word = if axis == ellipsis { "..." } else { copy @labels[axis] }
+  @expression.add(word)
+  Term { axis, span: Span { start, end: @expression.size } }
+}
+
+fn Case.write_gap(edit self, edit rng: random.Rng) {
+  @expression.add(["", "", "", " ", " ", " ", "\t", " \n"][rng.below(8)])
+}
+
+pub fn is_name(axis: Int) -> Bool { 0 <= axis < names.size }
+
+pub fn Case.is_number(self, axis: Int) -> Bool { axis >= names.size + @covered.size }
+
+pub fn Item.is_ellipsis(self) -> Bool { @is_bare and @terms[0].axis == ellipsis }
+
+// The axes that are packed into each axis of an array.
+pub fn Case.groups(self, pattern: Pattern) -> List<List<Int>> {
+  pattern.items.flat_map(item => {
+    packed = item.terms.flat_map(term => if term.axis == ellipsis { @covered } else { [term.axis] })
+    if item.is_ellipsis() { packed.map(axis => List.filled(1, axis)) } else { [packed] }
+  })
+}
+
+pub fn Case.shape(self, pattern: Pattern) -> List<Int> {
+  @groups(pattern).map(group => product(group.map(axis => @sizes[axis])))
+}
+
+pub fn Case.shapes(self) -> List<List<Int>> { @inputs.map(pattern => @shape(pattern)) }
+
+pub fn Case.used(self) -> List<Int> {
+  Set.of((@inputs + [@output]).flat_map(pattern => @groups(pattern).flatten())).keys()
+}
+
+pub fn Case.plan(self, shapes: [List<Int>]) -> axes.Plan {
+  axes.plan(@expression, shapes, @given.map(axis => (@labels[axis][..], @sizes[axis])))
+}
+
+pub fn product(numbers: [Int]) -> Int {
+  var result = 1
+  for number in numbers { result *= number }
+  result
+}
