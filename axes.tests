@@ -97,6 +97,18 @@ test "a bad split underlines the group, and where its sizes came from" {
     """
 }
 
+test "a group that doesn't multiply out underlines the other uses of its axes" {
+  expect explained("(h 2), h -> h", [[8], [5]]) == """
+    axis 0 of input 0 has size 8, which isn't 5 (h, from axis 0 of input 1) * 2
+      (h 2), h -> h
+      ^^^^^  ^
+    """
+}
+
+test "a negative size underlines its axis" {
+  expect explained("a b -> a", [[2, -1]]).ends_with("\n  a b -> a\n    ^")
+}
+
 // Each case has the expression as it's shown, and the marks below it.
 test "the marks line up under any fault" {
   expect explained("a b", []).ends_with("\n  a b\n     ^")

@@ -146,6 +146,8 @@ pub fn Case.is_number(self, axis: Int) -> Bool { axis >= names.size + @covered.s
 
 pub fn Item.is_ellipsis(self) -> Bool { @is_bare and @terms[0].axis == ellipsis }
 
+pub fn Pattern.terms(self) -> List<Term> { @items.flat_map(item => item.terms) }
+
 // The axes that are packed into each axis of an array.
 pub fn Case.groups(self, pattern: Pattern) -> List<List<Int>> {
   pattern.items.flat_map(item => {
@@ -172,4 +174,17 @@ pub fn product(numbers: [Int]) -> Int {
   var result = 1
   for number in numbers { result *= number }
   result
+}
+
+// How an error should be explained. An empty span marks the character that follows it.
+pub fn underlined(message: Str, expression: Str, spans: [Span]) -> Text {
+  var marks = "", at = 0
+  for c in "{expression} ".chars {
+    is_marked = spans.any(span => at == span.start or span.start <= at < span.end)
+    marks.add((if is_marked { "^" } else { " " }).repeat(if c == '幅' { 2 } else { 1 }))
+    at += c.utf8_size()
+  }
+
+  line = expression.replace("\t", " ").replace("\n", " ")
+  "{message}\n  {line.trim_end()}\n  {marks}".trim_end()
 }
