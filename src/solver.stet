@@ -14,11 +14,37 @@ pub spec fn satisfies(sizes: Sizes, equation: Equation) -> Bool {
     and product(equation.axes.map(axis => sizes.get(axis)?.size else 1)) == equation.size
 }
 
+// Whether each size came from an equation in which it was the only unknown, when they're found in
+// the order that they're listed.
+pub spec fn is_derived(found: [MapEntry<Axis, Use>], equations: [Equation]) -> Bool {
+  every at, entry in found {
+    any equation in equations { settles(equation, entry.key, entry.value, found[..at]) }
+  }
+}
+
+// Whether the use points to this equation, whose other axes are all known. None of their sizes can
+// be 0, or any size would do for this one.
+pub spec fn settles(
+  equation: Equation,
+  axis: Axis,
+  use: Use,
+  known: [MapEntry<Axis, Use>],
+) -> Bool {
+  use.source == equation.source
+    and equation.axes.count_of(axis) == 1
+    and every other in equation.axes {
+      other == axis or any entry in known { entry.key == other and entry.value.size > 0 }
+    }
+}
+
 pub fn solve(equations: [Equation]) -> Sizes fails Error {
   // One size for each axis meets every use of it.
   claim if succeeds {
     every equation in equations { satisfies(result, equation) }
   }
+
+  // No size is guessed: a group is only split when just one of its sizes is unknown.
+  claim if succeeds { is_derived(result.entry_list(), equations) }
 
   // Lone axes go first, so that a conflict between two of them isn't blamed on a group.
   ordered = equations.sorted_by(equation => equation.axes.size > 1)
@@ -36,6 +62,8 @@ pub fn solve(equations: [Equation]) -> Sizes fails Error {
 // Solves each equation once it has only one unknown axis, and passes over those that don't work
 // out.
 fn infer(equations: [Equation]) -> Sizes {
+  claim is_derived(result.entry_list(), equations)
+
   var waiting = Map<Axis, List<Size>>(), unknown_counts = List<Int>(), ready = Deque<Size>()
   for at, equation in equations {
     for axis in equation.axes { waiting.get_or_insert(axis, []).push(at) }
@@ -47,11 +75,21 @@ fn infer(equations: [Equation]) -> Sizes {
 
   // Each equation becomes ready at most once.
   for _ in 0..equations.size {
+    invariant is_derived(sizes.entry_list(), equations)
+
     at = ready.pop_front() else break
     equation = equations.get(at) else panic("only equations are queued")
     [axis] = unknown_axes(equation, sizes) else continue
     :exactly(size) = split(equation.size, known_sizes(equation, sizes)) else continue
-    sizes[axis] = Use { name: "{axis}", size, source: equation.source }
+    use = Use { name: "{axis}", size, source: equation.source }
+    prove not sizes.has(axis)
+    prove equation.axes.count_of(axis) == 1
+    prove every other in equation.axes { other == axis or sizes.has(other) }
+    prove product(known_sizes(equation, sizes)) != 0
+    prove every other in equation.axes { other == axis or sizes[other].size > 0 }
+    prove settles(equation, axis, use, sizes.entry_list())
+    sizes[axis] = use
+    prove is_derived(sizes.entry_list(), equations)
 
     for other in waiting.get(axis) else panic("this equation was waiting") {
       edit count = unknown_counts.get(other) else panic("only equations wait")
