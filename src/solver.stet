@@ -37,6 +37,13 @@ pub spec fn settles(
     }
 }
 
+// Whether some equation gives this size to the axis alone, at the place that the use points to.
+pub spec fn is_stated(axis: Axis, use: Use, equations: [Equation]) -> Bool {
+  any equation in equations {
+    equation.axes == [axis] and equation.size == use.size and equation.source == use.source
+  }
+}
+
 pub fn solve(equations: [Equation]) -> Sizes fails Error {
   // One size for each axis meets every use of it.
   claim if succeeds {
@@ -45,6 +52,14 @@ pub fn solve(equations: [Equation]) -> Sizes fails Error {
 
   // No size is guessed: a group is only split when just one of its sizes is unknown.
   claim if succeeds { is_derived(result.entry_list(), equations) }
+
+  // A conflict points to two real uses of one name, which disagree.
+  claim if fails :conflict(first, second) {
+    first.name == second.name
+      and first.size != second.size
+      and is_stated(:name(first.name), first, equations)
+      and is_stated(:name(second.name), second, equations)
+  }
 
   // Lone axes go first, so that a conflict between two of them isn't blamed on a group.
   ordered = equations.sorted_by(equation => equation.axes.size > 1)
@@ -63,19 +78,47 @@ pub fn solve(equations: [Equation]) -> Sizes fails Error {
 // out.
 fn infer(equations: [Equation]) -> Sizes {
   claim is_derived(result.entry_list(), equations)
+  claim every axis, use in result {
+    if axis is :name(name) { use.name == name }
+  }
+
+  // An axis that stands alone anywhere takes its size from such a place, and not from a group.
+  claim every equation in equations {
+    if equation.axes is [axis] and result.get(axis) is some(use) { is_stated(axis, use, equations) }
+  }
 
   var waiting = Map<Axis, List<Size>>(), unknown_counts = List<Int>(), ready = Deque<Size>()
   for at, equation in equations {
+    invariant ready.size <= at
+    invariant every lone in ready.items() { lone < at and equations[lone].axes.size == 1 }
+    invariant every i in 0..at {
+      if equations[i].axes.size == 1 { ready.items().has(i) }
+    }
+
     for axis in equation.axes { waiting.get_or_insert(axis, []).push(at) }
     unknown_counts.push(equation.axes.size)
     if equation.axes.size == 1 { ready.push_back(at) }
   }
 
   var sizes = Sizes()
+  spec lone = ready.items()
 
   // Each equation becomes ready at most once.
-  for _ in 0..equations.size {
+  for pass in 0..equations.size {
     invariant is_derived(sizes.entry_list(), equations)
+    invariant every axis, use in sizes {
+      if axis is :name(name) { use.name == name }
+    }
+
+    invariant if pass <= lone.size {
+      lone[pass..].is_prefix_of(ready.items())
+        and every axis, use in sizes { is_stated(axis, use, equations) }
+    }
+
+    invariant every i in 0..min(pass, lone.size) {
+      axis = equations[lone[i]].axes[0]
+      sizes.get(axis) is some(use) and is_stated(axis, use, equations)
+    }
 
     at = ready.pop_front() else break
     equation = equations.get(at) else panic("only equations are queued")
@@ -91,7 +134,10 @@ fn infer(equations: [Equation]) -> Sizes {
     sizes[axis] = use
     prove is_derived(sizes.entry_list(), equations)
 
+    spec queued = ready.items()
     for other in waiting.get(axis) else panic("this equation was waiting") {
+      invariant queued.is_prefix_of(ready.items())
+
       edit count = unknown_counts.get(other) else panic("only equations wait")
       count -= 1
       if count == 1 { ready.push_back(other) }
@@ -104,6 +150,13 @@ fn infer(equations: [Equation]) -> Sizes {
 // Fails if the sizes that are known can't meet the equation.
 fn check(equation: Equation, sizes: Sizes) fails Error {
   claim if succeeds and equation.axes.all(axis => sizes.has(axis)) { satisfies(sizes, equation) }
+  claim if fails :conflict(first, second) {
+    equation.axes == [:name(second.name)]
+      and sizes.get(:name(second.name)) == first
+      and first.size != second.size
+      and second.size == equation.size
+      and second.source == equation.source
+  }
 
   known = known_sizes(equation, sizes)
   unknown = unknown_axes(equation, sizes)
