@@ -2,8 +2,11 @@
 
 must only panic explicitly
 
+part layout_proofs
+
 import ./errors { EllipsisUse, Error, InputAxis, Source, WrongInputCount, WrongRank }
-import ./syntax { Expression, Item, Pattern }
+import ./meaning { covered_sizes, has_name, is_bare_ellipsis, mentions }
+import ./syntax { Expression, Item, Pattern, Term, has_one_ellipsis_at_most }
 
 // An axis that's never split any further.
 pub type Axis =
@@ -23,6 +26,13 @@ pub data Layout { inputs: List<List<Group>>, output: List<Group>, equations: Lis
 
 pub fn lay_out(expression: Expression, shapes: [List<Int>], given: [(Str, Int)]) -> Layout
     fails Error {
+  proved require every input in expression.inputs { has_one_ellipsis_at_most(input.items) }
+
+  claim if succeeds { has_groups_of(result, expression, shapes) }
+  claim if succeeds { has_every_equation(result, expression, shapes, given) }
+  claim if succeeds { has_only_true_equations(result, expression, shapes, given) }
+  claim if succeeds { names_match(expression, given) }
+
   if shapes.size != expression.inputs.size {
     fail :wrong_input_count(WrongInputCount {
       expected: expression.inputs.size,
@@ -33,28 +43,125 @@ pub fn lay_out(expression: Expression, shapes: [List<Int>], given: [(Str, Int)])
   check_names(expression, given)
   ellipsis_rank = ellipsis_rank(expression.inputs, shapes)
 
-  var equations = List<Equation>()
-  for (name, size) in given { equations.push(equation([:name(name)], size, :given)) }
-  for pattern in expression.inputs { add_numbers(edit equations, pattern) }
-  add_numbers(edit equations, expression.output)
-
-  var inputs = List<List<Group>>()
+  var equations = known_sizes(expression, given), inputs = List<List<Group>>()
+  spec known = equations
   for input, pattern in expression.inputs {
-    var groups = List<Group>()
-    for item in pattern.items {
-      for group in groups_of(item, ellipsis_rank) {
-        place = InputAxis { input, axis: groups.size, span: item.span }
-        size = shapes[input].get(place.axis) else panic("the ranks were checked")
-        equations.push(equation(group, size, :input(place)))
-        groups.push(group)
-      }
+    invariant inputs.size == input and known.is_prefix_of(equations)
+    invariant every i in 0..input {
+      inputs[i] == pattern_groups(expression.inputs[i].items, ellipsis_rank)
+        and has_shape_equations(equations, inputs[i], shapes[i])
     }
 
-    inputs.push(groups)
+    invariant every each in equations {
+      is_true(each, expression.inputs, shapes, given, ellipsis_rank)
+    }
+
+    proof count_groups(pattern.items, ellipsis_rank)
+    inputs.push(add_input(edit equations, input, pattern, shapes[input], ellipsis_rank))
   }
 
   output = expression.output.items.flat_map(item => groups_of(item, ellipsis_rank))
   Layout { inputs, output, equations }
+}
+
+// Returns the equations that don't depend on any shape.
+fn known_sizes(expression: Expression, given: [(Str, Int)]) -> List<Equation> fails Error {
+  claim if succeeds { has_known_equations(result, expression, given) }
+  claim if succeeds {
+    every each in result { is_true_of_any_shape(each, given) }
+  }
+
+  var equations = List<Equation>()
+  for at, (name, size) in given {
+    invariant every (done, done_size) in given[..at] {
+      has_equation(equations, [:name(done)], done_size)
+    }
+
+    invariant every each in equations { is_true_of_any_shape(each, given) }
+
+    equations.push(equation([:name(name)], size, :given))
+  }
+
+  spec named = equations
+  for at, pattern in expression.inputs {
+    invariant named.is_prefix_of(equations)
+    invariant every done in expression.inputs[..at] { has_number_equations(equations, done.items) }
+    invariant every each in equations { is_true_of_any_shape(each, given) }
+
+    add_numbers(edit equations, pattern)
+  }
+
+  add_numbers(edit equations, expression.output)
+  equations
+}
+
+// Adds an equation for each of an input's axes, and returns their groups.
+fn add_input(
+  edit equations: List<Equation>,
+  input: Size,
+  pattern: Pattern,
+  shape: [Int],
+  ellipsis_rank: Size,
+) -> List<Group> fails Error {
+  claim (old equations).is_prefix_of(equations)
+  claim if succeeds { result == pattern_groups(pattern.items, ellipsis_rank) }
+  claim if succeeds { equations.size == (old equations).size + result.size }
+  claim if succeeds {
+    every axis, group in result {
+      describes(
+        equations[(old equations).size + axis],
+        input,
+        axis,
+        group,
+        pattern.items,
+        shape,
+        ellipsis_rank,
+      )
+    }
+  }
+
+  var groups = List<Group>()
+  for at, item in pattern.items {
+    invariant groups == pattern_groups(pattern.items[..at], ellipsis_rank)
+    invariant (old equations).is_prefix_of(equations)
+      and equations.size == (old equations).size + groups.size
+    invariant every axis, group in groups {
+      describes(
+        equations[(old equations).size + axis],
+        input,
+        axis,
+        group,
+        pattern.items,
+        shape,
+        ellipsis_rank,
+      )
+    }
+
+    spec before = groups
+    for index, group in groups_of(item, ellipsis_rank) {
+      invariant groups == before + item_groups(item, ellipsis_rank)[..index]
+      invariant (old equations).is_prefix_of(equations)
+        and equations.size == (old equations).size + groups.size
+      invariant every axis, done in groups {
+        describes(
+          equations[(old equations).size + axis],
+          input,
+          axis,
+          done,
+          pattern.items,
+          shape,
+          ellipsis_rank,
+        )
+      }
+
+      place = InputAxis { input, axis: groups.size, span: item.span }
+      size = shape.get(place.axis) else panic("the ranks were checked")
+      equations.push(equation(group, size, :input(place)))
+      groups.push(group)
+    }
+  }
+
+  groups
 }
 
 fn equation(take axes: Group, size: Int, source: Source) -> Equation fails Error {
@@ -63,8 +170,21 @@ fn equation(take axes: Group, size: Int, source: Source) -> Equation fails Error
 }
 
 fn add_numbers(edit equations: List<Equation>, pattern: Pattern) fails Error {
-  for item in pattern.items {
-    for term in item.terms {
+  claim (old equations).is_prefix_of(equations)
+  claim if succeeds { has_number_equations(equations, pattern.items) }
+  claim every each in equations[(old equations).size..] { is_number_equation(each) }
+
+  for at, item in pattern.items {
+    invariant has_number_equations(equations, pattern.items[..at])
+    invariant (old equations).is_prefix_of(equations)
+    invariant every each in equations[(old equations).size..] { is_number_equation(each) }
+
+    spec before = equations
+    for index, term in item.terms {
+      invariant before.is_prefix_of(equations)
+      invariant every done in item.terms[..index] { has_number_equation(equations, done) }
+      invariant every each in equations[(old equations).size..] { is_number_equation(each) }
+
       if term.word is :number(size) {
         equations.push(equation([:number(size, term.span.start)], size, :number(term.span)))
       }
@@ -74,8 +194,12 @@ fn add_numbers(edit equations: List<Equation>, pattern: Pattern) fails Error {
 
 // Returns the axes of an array that an item stands for.
 fn groups_of(item: Item, ellipsis_rank: Size) -> List<Group> {
+  claim result == item_groups(item, ellipsis_rank)
+
   var axes = List<Axis>()
-  for term in item.terms {
+  for at, term in item.terms {
+    invariant axes == item.terms[..at].flat_map(done => term_axes(done, ellipsis_rank))
+
     match term.word {
       :name(name) => axes.push(:name(name))
       :number(1) => {}  // There's nothing to sum or repeat, so a reshape can add or drop it.
@@ -90,9 +214,23 @@ fn groups_of(item: Item, ellipsis_rank: Size) -> List<Group> {
 // Checks each input's number of axes, and returns how many of them the ellipsis covers.
 fn ellipsis_rank(patterns: [Pattern], shapes: [List<Int>]) -> Size fails Error {
   proved require patterns.size == shapes.size
+  claim if succeeds { result == covered_sizes(patterns, shapes).size }
+  claim if succeeds {
+    every input, pattern in patterns { shapes[input].size == rank_of(pattern.items, result) }
+  }
 
   var first: EllipsisUse? = none
   for input, pattern in patterns {
+    invariant (first is none)
+      == patterns[..input].all(done => not done.items.any(item => is_bare_ellipsis(item)))
+    invariant if first is some(earlier) {
+      earlier.sizes.size == covered_sizes(patterns, shapes).size
+    }
+
+    invariant every i in 0..input {
+      shapes[i].size == rank_of(patterns[i].items, first?.sizes.size else 0)
+    }
+
     use = ellipsis_use(input, pattern, shapes[input]) else continue
     if first is none { first = use }
     if first is some(earlier) and earlier.sizes != use.sizes {
@@ -104,6 +242,14 @@ fn ellipsis_rank(patterns: [Pattern], shapes: [List<Int>]) -> Size fails Error {
 }
 
 fn ellipsis_use(input: Size, pattern: Pattern, shape: [Int]) -> EllipsisUse? fails Error {
+  claim if succeeds {
+    (result is not none) == pattern.items.any(item => is_bare_ellipsis(item))
+  }
+
+  claim if succeeds {
+    shape.size == rank_of(pattern.items, result?.sizes.size else 0)
+  }
+
   at = pattern.items.find_where(item => item.is_ellipsis())
   fits = if at is none {
     shape.size == pattern.items.size
@@ -123,11 +269,24 @@ fn ellipsis_use(input: Size, pattern: Pattern, shape: [Int]) -> EllipsisUse? fai
 // Refuses an output axis that has no size, and a size that has no axis. That's probably a
 // misspelled name, and ignoring it would skip a check that the caller asked for.
 fn check_names(expression: Expression, given: [(Str, Int)]) fails Error {
+  claim if succeeds { names_match(expression, given) }
+
   var sized = Set<Text>()
-  for pattern in expression.inputs { sized.add_all(names_in(pattern)) }
+  for at, pattern in expression.inputs {
+    invariant every name in sized {
+      any input in expression.inputs { mentions(input.items, :name(name)) }
+    }
+
+    sized.add_all(names_in(pattern))
+  }
 
   in_output = names_in(expression.output)
-  for (name, _) in given {
+  for at, (name, _) in given {
+    invariant every (done, _) in given[..at] { has_name(expression, done) }
+    invariant every each in sized {
+      has_name(expression, each) and is_sized(each, expression, given)
+    }
+
     if not sized.has(name) and not in_output.has(name) { fail :unused_size(name) }
     sized.add(name)
   }
@@ -140,6 +299,8 @@ fn check_names(expression: Expression, given: [(Str, Int)]) fails Error {
 }
 
 fn names_in(pattern: Pattern) -> Set<Text> {
+  claim every name in result { mentions(pattern.items, :name(name)) }
+
   var names = Set<Text>()
   for item in pattern.items {
     for term in item.terms {

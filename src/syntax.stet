@@ -10,7 +10,7 @@ pub type Word = name(Text) | number(Int) | ellipsis
 pub data Term { word: Word, span: Span }
 
 // A term that stands alone, or all of those inside one outermost pair of parentheses.
-pub data Item { terms: List<Term>, is_group: Bool, span: Span }
+pub data Item { terms: List<Term>, is_group: Bool, span: Span } where is_group or terms.size == 1
 
 // The axes of one array.
 pub data Pattern { items: List<Item>, span: Span }
@@ -22,7 +22,20 @@ pub fn Item.is_ellipsis(self) -> Bool { not @is_group and @has_ellipsis() }
 
 fn Item.has_ellipsis(self) -> Bool { @terms.any(term => term.word is :ellipsis) }
 
+pub spec fn has_one_ellipsis_at_most(items: [Item]) -> Bool {
+  every i in 0..items.size {
+    every j in 0..i {
+      items[i].terms.all(term => term.word is not :ellipsis)
+        or items[j].terms.all(term => term.word is not :ellipsis)
+    }
+  }
+}
+
 pub fn parse(text: Str) -> Expression fails Error {
+  claim if succeeds {
+    every input in result.inputs { has_one_ellipsis_at_most(input.items) }
+  }
+
   var scanner = scan.new(text)
   var inputs: List<Pattern> = [read_pattern(edit scanner)]
   while scanner.eat(",") { inputs.push(read_pattern(edit scanner)) }
@@ -43,6 +56,7 @@ pub fn parse(text: Str) -> Expression fails Error {
 // Reads up to the next comma or arrow, or to the end of the text.
 fn read_pattern(edit scanner: scan.Scanner) -> Pattern fails Error {
   claim scanner.remaining() <= old scanner.remaining()
+  claim if succeeds { has_one_ellipsis_at_most(result.items) }
 
   skip_spaces(edit scanner)
   start = scanner.offset()
@@ -115,9 +129,21 @@ fn read_term(edit scanner: scan.Scanner) -> Term fails Error {
 // A name that's twice in an input would pick out a diagonal, and one that's twice in the output
 // would have to fill the rest of a square with something. No step does either.
 fn check_duplicates(items: [Item]) fails Error {
+  claim if succeeds { has_one_ellipsis_at_most(items) }
+
   var seen = Map<Text, Span>()
-  for item in items {
-    for term in item.terms {
+  for at, item in items {
+    invariant has_one_ellipsis_at_most(items[..at])
+    invariant seen.has("...")
+      or every done in items[..at] { done.terms.all(term => term.word is not :ellipsis) }
+
+    spec had_ellipsis = seen.has("...")
+    for index, term in item.terms {
+      invariant if had_ellipsis { seen.has("...") }
+      invariant if item.terms[..index].any(done => done.word is :ellipsis) {
+        seen.has("...") and not had_ellipsis
+      }
+
       name: Text = match term.word {
         :name(name) => name
         :ellipsis => "..."
