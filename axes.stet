@@ -7,6 +7,8 @@ must only panic explicitly
 
 import ./src/errors
 import ./src/layout
+import ./src/meaning { are_right_sizes, output_shape_of }
+import ./src/plan_proofs
 import ./src/planner
 import ./src/shapes { product }
 import ./src/solver
@@ -43,22 +45,26 @@ pub fn plan(expression: Str, input_shapes: [List<Int>], given: [(Str, Int)] = []
   claim if succeeds { result.input_shapes == input_shapes }
   claim if succeeds { is_valid(input_shapes, result.steps, result.output_shape) }
 
+  // A name has one size everywhere: in the given sizes, in each input and in the output.
+  claim if succeeds and syntax.parse(expression) returns parsed {
+    are_right_sizes(result.sizes, parsed, input_shapes, given)
+      and result.output_shape == output_shape_of(parsed, result.sizes, input_shapes)
+  }
+
   // Without sums or repeats, no element is lost or invented.
   claim if succeeds and result.steps.all(step => not step.action.sums_or_repeats()) {
     every shape in input_shapes { product(shape) == product(result.output_shape) }
   }
 
-  laid_out = layout.lay_out(syntax.parse(expression), input_shapes, given)
+  written = syntax.parse(expression)
+  laid_out = layout.lay_out(written, input_shapes, given)
   solution = solver.solve(laid_out.equations)
   (chosen, output_shape) = planner.choose_steps(laid_out, solution)
   if not is_valid(input_shapes, chosen, output_shape) {
     panic("the plan's steps don't fit together")
   }
 
-  var sizes = Map<Text, Int>()
-  for axis, use in solution {
-    if axis is :name(name) { sizes[name] = use.size }
-  }
-
+  sizes = solver.named_sizes(solution)
+  proof plan_proofs.sizes_are_right(written, input_shapes, given, laid_out, solution, sizes)
   Plan { input_shapes, output_shape, steps: chosen, sizes }
 }

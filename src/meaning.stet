@@ -2,7 +2,51 @@
 // notation alone, and calls none of the code that it judges.
 
 import ./shapes { product }
-import ./syntax { Expression, Item, Pattern, Word }
+import ./syntax { Expression, Item, Pattern, Term, Word }
+
+// Whether there's one size for each name in the expression, and these agree with every given size
+// and give every input its shape.
+pub spec fn are_right_sizes(
+  sizes: Map<Text, Int>,
+  expression: Expression,
+  shapes: [List<Int>],
+  given: [(Str, Int)],
+) -> Bool {
+  covered = covered_sizes(expression.inputs, shapes)
+  (every name: Text { sizes.has(name) == has_name(expression, name) })
+    and (every (name, size) in given { sizes.get(name) == size })
+    and expression.inputs.size == shapes.size
+    and every at, input in expression.inputs { shape_of(input.items, sizes, covered) == shapes[at] }
+}
+
+pub spec fn output_shape_of(
+  expression: Expression,
+  sizes: Map<Text, Int>,
+  shapes: [List<Int>],
+) -> [Int] {
+  shape_of(expression.output.items, sizes, covered_sizes(expression.inputs, shapes))
+}
+
+// The shape that a pattern describes, when its names and its ellipsis have these sizes.
+pub spec fn shape_of(items: [Item], sizes: Map<Text, Int>, covered: [Int]) -> [Int] {
+  items.flat_map(item => if is_bare_ellipsis(item) {
+    covered
+  } else {
+    [group_size(item.terms, sizes, covered)]
+  })
+}
+
+pub spec fn group_size(terms: [Term], sizes: Map<Text, Int>, covered: [Int]) -> Int {
+  product(terms.map(term => word_size(term.word, sizes, covered)))
+}
+
+pub spec fn word_size(word: Word, sizes: Map<Text, Int>, covered: [Int]) -> Int {
+  match word {
+    :name(name) => sizes.get(name) else 1
+    :number(size) => size
+    :ellipsis => product(covered)
+  }
+}
 
 // The sizes of the axes that the ellipsis stands for, in the first input that has one.
 pub spec fn covered_sizes(inputs: [Pattern], shapes: [List<Int>]) -> [Int] {

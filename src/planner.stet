@@ -5,7 +5,7 @@ must only panic explicitly
 import ./errors { Error }
 import ./layout { Axis, Group, Layout }
 import ./shapes { element_count }
-import ./solver { Sizes }
+import ./solver { Sizes, solved_shape }
 import ./steps { Action, Step }
 
 // An array partway through the plan. Its elements are ordered by `axes`, however `shape` groups
@@ -16,6 +16,8 @@ type Planner { sizes: read Sizes, steps: List<Step> = [] }
 
 // Returns the steps and the output's shape.
 pub fn choose_steps(layout: Layout, sizes: Sizes) -> (List<Step>, List<Int>) fails Error {
+  claim if succeeds { result.1 == solved_shape(layout.output, sizes) }
+
   var planner = Planner { sizes }
   output_shape = planner.shape_of(layout.output)
   output_axes = layout.output.flatten()
@@ -124,6 +126,8 @@ fn Planner.add(edit self, edit operand: Operand, take action: Action, shape: [In
 }
 
 fn Planner.shape_of(self, groups: [Group]) -> List<Int> fails Error {
+  claim if succeeds { result == solved_shape(groups, @sizes) }
+
   shape = groups.map(group => count(@sizes_of(group)))
   _ = count(shape)
   shape

@@ -89,3 +89,9 @@ proof fn product_without(sizes: [Int], at: Int) {
 
   if at < sizes.size - 1 { product_without(sizes[..sizes.size - 1], at) }
 }
+
+pub proof fn product_of_join(a: [Int], b: [Int]) {
+  claim product(a + b) == product(a) * product(b)
+
+  if not b.is_empty() { product_of_join(a, b[..b.size - 1]) }
+}

@@ -14,6 +14,11 @@ pub spec fn satisfies(sizes: Sizes, equation: Equation) -> Bool {
     and product(equation.axes.map(axis => sizes.get(axis)?.size else 1)) == equation.size
 }
 
+// The shape of an array whose axes are these groups.
+pub spec fn solved_shape(groups: [List<Axis>], sizes: Sizes) -> [Int] {
+  groups.map(group => product(group.map(axis => sizes.get(axis)?.size else 1)))
+}
+
 // Whether each size came from an equation in which it was the only unknown, when they're found in
 // the order that they're listed.
 pub spec fn is_derived(found: [MapEntry<Axis, Use>], equations: [Equation]) -> Bool {
@@ -72,6 +77,25 @@ pub fn solve(equations: [Equation]) -> Sizes fails Error {
   }
 
   sizes
+}
+
+pub spec fn are_names_of(named: Map<Text, Int>, sizes: Sizes) -> Bool {
+  every name: Text { named.get(name) == sizes.get(:name(name))?.size }
+}
+
+pub fn named_sizes(sizes: Sizes) -> Map<Text, Int> {
+  claim are_names_of(result, sizes)
+
+  var named = Map<Text, Int>()
+  for axis, use in sizes {
+    invariant every name: Text {
+      named.get(name) == if _rest.has(:name(name)) { none } else { sizes.get(:name(name))?.size }
+    }
+
+    if axis is :name(name) { named[name] = use.size }
+  }
+
+  named
 }
 
 // Solves each equation once it has only one unknown axis, and passes over those that don't work

@@ -1,0 +1,283 @@
+// Carries what's proved of the solver's equations over to the expression that the caller wrote.
+
+import ./layout {
+  Axis, Equation, Group, Layout, has_equation, has_every_equation, has_groups_of,
+  has_only_true_equations, has_number_equations, has_shape_equations, item_groups, names_match,
+  pattern_groups, term_axes,
+}
+import ./meaning {
+  are_right_sizes, covered_sizes, group_size, has_name, is_bare_ellipsis, mentions, output_shape_of,
+  shape_of, word_size,
+}
+import ./shapes { product, product_of_join }
+import ./solver { Sizes, are_names_of, is_derived, satisfies, solved_shape }
+import ./syntax { Expression, Item, Term }
+
+// All that `lay_out` and `solve` claim.
+pub spec fn is_solution(
+  expression: Expression,
+  shapes: [List<Int>],
+  given: [(Str, Int)],
+  layout: Layout,
+  solution: Sizes,
+) -> Bool {
+  has_groups_of(layout, expression, shapes)
+    and has_every_equation(layout, expression, shapes, given)
+    and has_only_true_equations(layout, expression, shapes, given)
+    and names_match(expression, given)
+    and (every equation in layout.equations { satisfies(solution, equation) })
+    and is_derived(solution.entry_list(), layout.equations)
+}
+
+pub proof fn sizes_are_right(
+  expression: Expression,
+  shapes: [List<Int>],
+  given: [(Str, Int)],
+  layout: Layout,
+  solution: Sizes,
+  sizes: Map<Text, Int>,
+) {
+  require is_solution(expression, shapes, given, layout, solution), are_names_of(sizes, solution)
+  claim are_right_sizes(sizes, expression, shapes, given)
+  claim solved_shape(layout.output, solution) == output_shape_of(expression, sizes, shapes)
+
+  covered = covered_sizes(expression.inputs, shapes)
+  ellipsis_is_solved(expression, shapes, given, layout, solution)
+  prove every at, input in expression.inputs {
+    shape_of(input.items, sizes, covered) == shapes[at]
+  } by {
+    numbers_are_solved(input.items, layout.equations, solution)
+    solved_shape_is_written(input.items, solution, sizes, covered)
+    input_is_solved(layout.inputs[at], shapes[at], layout.equations, solution)
+  }
+
+  numbers_are_solved(expression.output.items, layout.equations, solution)
+  solved_shape_is_written(expression.output.items, solution, sizes, covered)
+  prove every (name, size) in given { sizes.get(name) == size } by {
+    lone_axis_is_solved(:name(name), size, layout.equations, solution)
+  }
+
+  prove every name: Text { sizes.has(name) == has_name(expression, name) } by {
+    if has_name(expression, name) {
+      name_is_solved(expression, shapes, given, layout, solution, name)
+    }
+
+    if sizes.has(name) {
+      solved_name_is_written(expression, shapes, given, layout, solution, name)
+    }
+  }
+}
+
+proof fn name_is_solved(
+  expression: Expression,
+  shapes: [List<Int>],
+  given: [(Str, Int)],
+  layout: Layout,
+  solution: Sizes,
+  name: Text,
+) {
+  require is_solution(expression, shapes, given, layout, solution), has_name(expression, name)
+  claim solution.has(:name(name))
+
+  rank = covered_sizes(expression.inputs, shapes).size
+  if expression.inputs.find_where(input => mentions(input.items, :name(name))) is some(at) {
+    axes_of_groups(expression.inputs[at].items, rank, :name(name))
+    prove any group in layout.inputs[at] { group.has(:name(name)) }
+  } else {
+    prove any (other, _) in given { other == name }
+  }
+}
+
+proof fn solved_name_is_written(
+  expression: Expression,
+  shapes: [List<Int>],
+  given: [(Str, Int)],
+  layout: Layout,
+  solution: Sizes,
+  name: Text,
+) {
+  require is_solution(expression, shapes, given, layout, solution), solution.has(:name(name))
+  claim has_name(expression, name)
+
+  rank = covered_sizes(expression.inputs, shapes).size
+  prove any equation in layout.equations { equation.axes.has(:name(name)) }
+  equation = layout.equations.first_where(each => each.axes.has(:name(name))) else return
+  if equation.source is :input(place) {
+    axes_of_groups(expression.inputs[place.input].items, rank, :name(name))
+  }
+}
+
+spec fn has_axis(items: [Item], rank: Size, axis: Axis) -> Bool {
+  any item in items {
+    any term in item.terms { is_axis_of(term, rank, axis) }
+  }
+}
+
+spec fn is_axis_of(term: Term, rank: Size, axis: Axis) -> Bool {
+  match axis {
+    :name(name) => term.word == :name(name)
+    :number(size, start) => term.word == :number(size) and size != 1 and start == term.span.start
+    :ellipsis(index) => term.word is :ellipsis and index < rank
+  }
+}
+
+proof fn axes_of_groups(items: [Item], rank: Size, axis: Axis) {
+  claim pattern_groups(items, rank).any(group => group.has(axis)) == has_axis(items, rank, axis)
+
+  last = items.last() else return
+  axes_of_groups(items[..items.size - 1], rank, axis)
+  axes_of_item(last, rank, axis)
+  prove pattern_groups(items, rank)
+    == pattern_groups(items[..items.size - 1], rank) + item_groups(last, rank)
+}
+
+proof fn axes_of_item(item: Item, rank: Size, axis: Axis) {
+  claim item_groups(item, rank).any(group => group.has(axis))
+    == item.terms.any(term => is_axis_of(term, rank, axis))
+
+  prove every term in item.terms {
+    term_axes(term, rank).has(axis) == is_axis_of(term, rank, axis)
+  } by {
+    if term.word is :ellipsis and axis is :ellipsis(index) and index < rank {
+      prove term_axes(term, rank)[index] == axis
+    }
+  }
+
+  prove item.terms.flat_map(term => term_axes(term, rank)).has(axis)
+    == item.terms.any(term => term_axes(term, rank).has(axis))
+}
+
+proof fn lone_axis_is_solved(axis: Axis, size: Int, equations: [Equation], solution: Sizes) {
+  require has_equation(equations, [axis], size),
+    every equation in equations { satisfies(solution, equation) }
+  claim solution.get(axis)?.size == size
+}
+
+proof fn input_is_solved(groups: [Group], shape: [Int], equations: [Equation], solution: Sizes) {
+  require has_shape_equations(equations, groups, shape),
+    every equation in equations { satisfies(solution, equation) }
+  claim solved_shape(groups, solution) == shape
+}
+
+spec fn has_solved_numbers(terms: [Term], solution: Sizes) -> Bool {
+  every term in terms {
+    if term.word is :number(size) { solution.get(:number(size, term.span.start))?.size == size }
+  }
+}
+
+spec fn has_solved_ellipsis(covered: [Int], solution: Sizes) -> Bool {
+  Size.of(covered.size) is not none
+    and every index, size in covered { solution.get(:ellipsis(index))?.size == size }
+}
+
+proof fn numbers_are_solved(items: [Item], equations: [Equation], solution: Sizes) {
+  require has_number_equations(equations, items),
+    every equation in equations { satisfies(solution, equation) }
+  claim every item in items { has_solved_numbers(item.terms, solution) }
+
+  prove every item in items { has_solved_numbers(item.terms, solution) } by {
+    prove every term in item.terms {
+      if term.word is :number(size) { solution.get(:number(size, term.span.start))?.size == size }
+    } by {
+      if term.word is :number(number) {
+        lone_axis_is_solved(:number(number, term.span.start), number, equations, solution)
+      }
+    }
+  }
+}
+
+proof fn ellipsis_is_solved(
+  expression: Expression,
+  shapes: [List<Int>],
+  given: [(Str, Int)],
+  layout: Layout,
+  solution: Sizes,
+) {
+  require is_solution(expression, shapes, given, layout, solution)
+  claim has_solved_ellipsis(covered_sizes(expression.inputs, shapes), solution)
+
+  covered = covered_sizes(expression.inputs, shapes)
+  input = expression.inputs.find_where(pattern => pattern.items.any(item => is_bare_ellipsis(item)))
+    else return
+  items = expression.inputs[input].items
+  start = items.find_where(item => is_bare_ellipsis(item)) else return
+  prove every index, size in covered { solution.get(:ellipsis(index))?.size == size } by {
+    place_of_ellipsis(items, covered.size, start, index)
+    prove size == shapes[input][start + index]
+    lone_axis_is_solved(:ellipsis(index), size, layout.equations, solution)
+  }
+}
+
+proof fn place_of_ellipsis(items: [Item], rank: Size, start: Int, index: Size) {
+  require items.find_where(item => is_bare_ellipsis(item)) == start, index < rank
+  claim pattern_groups(items, rank).get(start + index) == [Axis.ellipsis(index)]
+
+  before = items[..items.size - 1]
+  prove pattern_groups(items, rank)
+    == pattern_groups(before, rank) + item_groups(items[before.size], rank)
+  if start < before.size {
+    place_of_ellipsis(before, rank, start, index)
+  } else {
+    one_group_each(before, rank)
+    prove item_groups(items[start], rank).get(index) == [Axis.ellipsis(index)]
+  }
+}
+
+proof fn one_group_each(items: [Item], rank: Size) {
+  require every item in items { not is_bare_ellipsis(item) }
+  claim pattern_groups(items, rank).size == items.size
+
+  if not items.is_empty() { one_group_each(items[..items.size - 1], rank) }
+}
+
+proof fn solved_shape_is_written(
+  items: [Item],
+  solution: Sizes,
+  sizes: Map<Text, Int>,
+  covered: [Int],
+) {
+  require are_names_of(sizes, solution), has_solved_ellipsis(covered, solution)
+  require every item in items { has_solved_numbers(item.terms, solution) }
+  claim solved_shape(pattern_groups(items, covered.size), solution)
+    == shape_of(items, sizes, covered)
+
+  last = items.last() else return
+  before = items[..items.size - 1]
+  solved_shape_is_written(before, solution, sizes, covered)
+  solved_group_is_written(last.terms, solution, sizes, covered)
+  prove pattern_groups(items, covered.size)
+    == pattern_groups(before, covered.size) + item_groups(last, covered.size)
+  prove solved_shape(item_groups(last, covered.size), solution)
+    == if is_bare_ellipsis(last) { covered } else { [group_size(last.terms, sizes, covered)] }
+}
+
+proof fn solved_group_is_written(
+  terms: [Term],
+  solution: Sizes,
+  sizes: Map<Text, Int>,
+  covered: [Int],
+) {
+  require are_names_of(sizes, solution),
+    has_solved_ellipsis(covered, solution),
+    has_solved_numbers(terms, solution)
+  claim product(
+    terms
+      .flat_map(term => term_axes(term, covered.size))
+      .map(axis => solution.get(axis)?.size else 1)
+  ) == group_size(terms, sizes, covered)
+
+  last = terms.last() else return
+  before = terms[..terms.size - 1]
+  solved_group_is_written(before, solution, sizes, covered)
+  head = before
+    .flat_map(term => term_axes(term, covered.size))
+    .map(axis => solution.get(axis)?.size else 1)
+  tail = term_axes(last, covered.size).map(axis => solution.get(axis)?.size else 1)
+  prove if last.word is :ellipsis { tail == covered }
+  prove product(tail) == word_size(last.word, sizes, covered)
+  prove terms
+      .flat_map(term => term_axes(term, covered.size))
+      .map(axis => solution.get(axis)?.size else 1)
+    == head + tail
+  product_of_join(head, tail)
+}
