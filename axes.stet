@@ -7,7 +7,7 @@ must only panic explicitly
 
 import ./src/errors
 import ./src/layout
-import ./src/meaning { are_right_sizes, output_shape_of }
+import ./src/meaning { are_only_sizes, are_right_sizes, output_shape_of }
 import ./src/plan_proofs
 import ./src/planner
 import ./src/shapes { product }
@@ -51,6 +51,11 @@ pub fn plan(expression: Str, input_shapes: [List<Int>], given: [(Str, Int)] = []
       and result.output_shape == output_shape_of(parsed, result.sizes, input_shapes)
   }
 
+  // No size is a guess, since no other would have fitted.
+  claim if succeeds and syntax.parse(expression) returns parsed {
+    are_only_sizes(result.sizes, parsed, input_shapes, given)
+  }
+
   // Without sums or repeats, no element is lost or invented.
   claim if succeeds and result.steps.all(step => not step.action.sums_or_repeats()) {
     every shape in input_shapes { product(shape) == product(result.output_shape) }
@@ -66,5 +71,6 @@ pub fn plan(expression: Str, input_shapes: [List<Int>], given: [(Str, Int)] = []
 
   sizes = solver.named_sizes(solution)
   proof plan_proofs.sizes_are_right(written, input_shapes, given, laid_out, solution, sizes)
+  proof plan_proofs.no_other_sizes_fit(written, input_shapes, given, laid_out, solution, sizes)
   Plan { input_shapes, output_shape, steps: chosen, sizes }
 }

@@ -19,6 +19,20 @@ pub spec fn are_right_sizes(
     and every at, input in expression.inputs { shape_of(input.items, sizes, covered) == shapes[at] }
 }
 
+// Whether no other size for any name would have been right.
+pub spec fn are_only_sizes(
+  sizes: Map<Text, Int>,
+  expression: Expression,
+  shapes: [List<Int>],
+  given: [(Str, Int)],
+) -> Bool {
+  every other: Map<Text, Int> {
+    if are_right_sizes(other, expression, shapes, given) {
+      every name, size in sizes { other.get(name) == size }
+    }
+  }
+}
+
 pub spec fn output_shape_of(
   expression: Expression,
   sizes: Map<Text, Int>,

@@ -6,11 +6,11 @@ import ./layout {
   pattern_groups, term_axes,
 }
 import ./meaning {
-  are_right_sizes, covered_sizes, group_size, has_name, is_bare_ellipsis, mentions, output_shape_of,
-  shape_of, word_size,
+  are_only_sizes, are_right_sizes, covered_sizes, group_size, has_name, is_bare_ellipsis, mentions,
+  output_shape_of, shape_of, word_size,
 }
-import ./shapes { product, product_of_join }
-import ./solver { Sizes, are_names_of, is_derived, satisfies, solved_shape }
+import ./shapes { last_factor_is_forced, product, product_of_join }
+import ./solver { Sizes, are_names_of, is_derived, satisfies, settles, solved_shape }
 import ./syntax { Expression, Item, Term }
 
 // All that `lay_out` and `solve` claim.
@@ -230,6 +230,24 @@ proof fn one_group_each(items: [Item], rank: Size) {
   if not items.is_empty() { one_group_each(items[..items.size - 1], rank) }
 }
 
+// Whether `size_of` gives each axis of these terms the size that's written for it.
+spec fn agrees(
+  size_of: fn(Axis) -> Int,
+  terms: [Term],
+  sizes: Map<Text, Int>,
+  covered: [Int],
+) -> Bool {
+  Size.of(covered.size) is not none
+    and (every index, size in covered { size_of(:ellipsis(index)) == size })
+    and every term in terms {
+      match term.word {
+        :name(name) => size_of(:name(name)) == (sizes.get(name) else 1)
+        :number(size) => size_of(:number(size, term.span.start)) == size
+        :ellipsis => true
+      }
+    }
+}
+
 proof fn solved_shape_is_written(
   items: [Item],
   solution: Sizes,
@@ -241,43 +259,135 @@ proof fn solved_shape_is_written(
   claim solved_shape(pattern_groups(items, covered.size), solution)
     == shape_of(items, sizes, covered)
 
-  last = items.last() else return
-  before = items[..items.size - 1]
-  solved_shape_is_written(before, solution, sizes, covered)
-  solved_group_is_written(last.terms, solution, sizes, covered)
-  prove pattern_groups(items, covered.size)
-    == pattern_groups(before, covered.size) + item_groups(last, covered.size)
-  prove solved_shape(item_groups(last, covered.size), solution)
-    == if is_bare_ellipsis(last) { covered } else { [group_size(last.terms, sizes, covered)] }
+  shape_of_groups(items, axis => solution.get(axis)?.size else 1, sizes, covered)
 }
 
-proof fn solved_group_is_written(
-  terms: [Term],
-  solution: Sizes,
+proof fn shape_of_groups(
+  items: [Item],
+  size_of: fn(Axis) -> Int,
   sizes: Map<Text, Int>,
   covered: [Int],
 ) {
-  require are_names_of(sizes, solution),
-    has_solved_ellipsis(covered, solution),
-    has_solved_numbers(terms, solution)
-  claim product(
-    terms
-      .flat_map(term => term_axes(term, covered.size))
-      .map(axis => solution.get(axis)?.size else 1)
-  ) == group_size(terms, sizes, covered)
+  require Size.of(covered.size) is not none,
+    every item in items { agrees(size_of, item.terms, sizes, covered) }
+  claim pattern_groups(items, covered.size).map(group => product(group.map(size_of)))
+    == shape_of(items, sizes, covered)
+
+  last = items.last() else return
+  before = items[..items.size - 1]
+  shape_of_groups(before, size_of, sizes, covered)
+  size_of_group(last.terms, size_of, sizes, covered)
+  prove pattern_groups(items, covered.size)
+    == pattern_groups(before, covered.size) + item_groups(last, covered.size)
+  prove item_groups(last, covered.size).map(group => product(group.map(size_of)))
+    == if is_bare_ellipsis(last) { covered } else { [group_size(last.terms, sizes, covered)] }
+}
+
+proof fn size_of_group(
+  terms: [Term],
+  size_of: fn(Axis) -> Int,
+  sizes: Map<Text, Int>,
+  covered: [Int],
+) {
+  require agrees(size_of, terms, sizes, covered)
+  claim product(terms.flat_map(term => term_axes(term, covered.size)).map(size_of))
+    == group_size(terms, sizes, covered)
 
   last = terms.last() else return
   before = terms[..terms.size - 1]
-  solved_group_is_written(before, solution, sizes, covered)
-  head = before
-    .flat_map(term => term_axes(term, covered.size))
-    .map(axis => solution.get(axis)?.size else 1)
-  tail = term_axes(last, covered.size).map(axis => solution.get(axis)?.size else 1)
+  size_of_group(before, size_of, sizes, covered)
+  head = before.flat_map(term => term_axes(term, covered.size)).map(size_of)
+  tail = term_axes(last, covered.size).map(size_of)
   prove if last.word is :ellipsis { tail == covered }
   prove product(tail) == word_size(last.word, sizes, covered)
-  prove terms
-      .flat_map(term => term_axes(term, covered.size))
-      .map(axis => solution.get(axis)?.size else 1)
-    == head + tail
+  prove terms.flat_map(term => term_axes(term, covered.size)).map(size_of) == head + tail
   product_of_join(head, tail)
+}
+
+pub proof fn no_other_sizes_fit(
+  expression: Expression,
+  shapes: [List<Int>],
+  given: [(Str, Int)],
+  layout: Layout,
+  solution: Sizes,
+  sizes: Map<Text, Int>,
+) {
+  require is_solution(expression, shapes, given, layout, solution), are_names_of(sizes, solution)
+  claim are_only_sizes(sizes, expression, shapes, given)
+
+  sizes_are_right(expression, shapes, given, layout, solution, sizes)
+  covered = covered_sizes(expression.inputs, shapes)
+  prove every other: Map<Text, Int> {
+    if are_right_sizes(other, expression, shapes, given) {
+      every name, size in sizes { other.get(name) == size }
+    }
+  } by {
+    prove every equation in layout.equations {
+      product(equation.axes.map(axis => axis_size(axis, other, covered))) == equation.size
+    } by {
+      if equation.source is :input(place) {
+        shape_of_groups(
+          expression.inputs[place.input].items,
+          axis => axis_size(axis, other, covered),
+          other,
+          covered,
+        )
+      }
+    }
+
+    only_solution(
+      solution,
+      layout.equations,
+      axis => axis_size(axis, other, covered),
+      solution.size,
+    )
+    prove every name, size in sizes { other.get(name) == size } by {
+      prove solution.has(:name(name))
+      prove axis_size(:name(name), other, covered) == size
+    }
+  }
+}
+
+spec fn axis_size(axis: Axis, sizes: Map<Text, Int>, covered: [Int]) -> Int {
+  match axis {
+    :name(name) => sizes.get(name) else 1
+    :number(size, _) => size
+    :ellipsis(index) => covered.get(index) else 1
+  }
+}
+
+// Any sizes that meet the equations agree with the first `count` that the solver found.
+proof fn only_solution(
+  solution: Sizes,
+  equations: [Equation],
+  size_of: fn(Axis) -> Int,
+  count: Int,
+) {
+  require 0 <= count <= solution.size, is_derived(solution.entry_list(), equations)
+  require every equation in equations {
+    satisfies(solution, equation) and product(equation.axes.map(size_of)) == equation.size
+  }
+
+  decreases count
+  claim every entry in solution.entry_list()[..count] { size_of(entry.key) == entry.value.size }
+
+  if count == 0 { return }
+  only_solution(solution, equations, size_of, count - 1)
+  known = solution.entry_list()[..count - 1]
+  last = solution.entry_list()[count - 1]
+  equation = equations.first_where(each => settles(each, last.key, last.value, known)) else return
+  at = equation.axes.find(last.key) else return
+  found = equation.axes.map(axis => solution.get(axis)?.size else 1)
+  only_place(equation.axes, at)
+  prove every i, axis in equation.axes { i == at or (found[i] > 0 and found[i] == size_of(axis)) }
+  last_factor_is_forced(found, equation.axes.map(size_of), at)
+}
+
+proof fn only_place(axes: [Axis], at: Int) {
+  require 0 <= at < axes.size, axes.count_of(axes[at]) == 1
+  claim every i, axis in axes { i == at or axis != axes[at] }
+
+  prove axes == axes[..at] + [axes[at]] + axes[at + 1..]
+  prove axes[..at].count_of(axes[at]) == 0 and axes[at + 1..].count_of(axes[at]) == 0
+  prove not axes[..at].has(axes[at]) and not axes[at + 1..].has(axes[at])
 }

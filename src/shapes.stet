@@ -95,3 +95,15 @@ pub proof fn product_of_join(a: [Int], b: [Int]) {
 
   if not b.is_empty() { product_of_join(a, b[..b.size - 1]) }
 }
+
+// Two lists with the same product can't differ in just one place, unless there's a 0 elsewhere.
+pub proof fn last_factor_is_forced(a: [Int], b: [Int], at: Int) {
+  require 0 <= at < a.size, a.size == b.size, product(a) == product(b)
+  require every i, size in a { i == at or (size > 0 and size == b[i]) }
+  claim a[at] == b[at]
+
+  product_without(a, at)
+  product_without(b, at)
+  prove a.without(at) == b.without(at)
+  prove product(a.without(at)) != 0
+}
