@@ -2,13 +2,13 @@
 
 ## Open questions about the spec
 - **How are several inputs combined?** The spec takes several shapes, and names no step that joins two arrays. They're multiplied, as in einsum, so there are two more steps: `multiply` and `matmul`. A `matmul` counts as a sum.
-- **What's a repeat?** The spec mentions repeats and doesn't define them. An axis that's only in the output is repeated, and its size has to be given or be written as a number.
+- **What's a repeat?** The spec mentions repeats and doesn't define them. An axis that's only in the output is repeated, and its size has to be given or be written as a number. An input is also repeated along the axes that it lacks when it's multiplied with another, as in `i, j -> i j`. So an expression is only sure to have no sum or repeat if every input has just the output's axes.
 - **May one array use a name twice?** No. `i i -> i` would drop elements with no sum, against the spec's last rule, so diagonals and traces are refused.
 
 ## Rules that must always hold
 1. An axis name has one size everywhere, and a conflict shows me both uses.
 2. No size is guessed. A group is split only when at most one of its sizes is unknown and the division is exact.
-3. A plan without sums or repeats gives me as many elements as each input had.
+3. A plan without sums or repeats gives me as many elements as each input had. If my expression asks for neither, its plan has neither.
 4. Every step fits the array that it's applied to, and the last one leaves the output shape that I was told.
 5. Carrying out the steps puts each element where the expression says.
 6. A bad expression or shape gets an error, and never a crash or a number that has wrapped around.

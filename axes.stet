@@ -7,12 +7,12 @@ must only panic explicitly
 
 import ./src/errors
 import ./src/layout
-import ./src/meaning { are_only_sizes, are_right_sizes, output_shape_of }
+import ./src/meaning { are_only_sizes, are_right_sizes, only_rearranges, output_shape_of }
 import ./src/plan_proofs
 import ./src/planner
 import ./src/shapes { product }
 import ./src/solver
-import ./src/steps { is_valid }
+import ./src/steps { has_no_sum_or_repeat, is_valid }
 import ./src/syntax
 
 pub type Step = steps.Step
@@ -61,6 +61,12 @@ pub fn plan(expression: Str, input_shapes: [List<Int>], given: [(Str, Int)] = []
     every shape in input_shapes { product(shape) == product(result.output_shape) }
   }
 
+  // Nor does a plan sum or repeat when its expression asks for neither.
+  claim if succeeds and syntax.parse(expression) returns parsed and only_rearranges(parsed) {
+    has_no_sum_or_repeat(result.steps)
+      and every shape in input_shapes { product(shape) == product(result.output_shape) }
+  }
+
   written = syntax.parse(expression)
   laid_out = layout.lay_out(written, input_shapes, given)
   solution = solver.solve(laid_out.equations)
@@ -72,5 +78,6 @@ pub fn plan(expression: Str, input_shapes: [List<Int>], given: [(Str, Int)] = []
   sizes = solver.named_sizes(solution)
   proof plan_proofs.sizes_are_right(written, input_shapes, given, laid_out, solution, sizes)
   proof plan_proofs.no_other_sizes_fit(written, input_shapes, given, laid_out, solution, sizes)
+  proof plan_proofs.rearranging_keeps_every_axis(written, input_shapes, laid_out)
   Plan { input_shapes, output_shape, steps: chosen, sizes }
 }

@@ -87,3 +87,21 @@ pub spec fn has_name(expression: Expression, name: Text) -> Bool {
   mentions(expression.output.items, :name(name))
     or any input in expression.inputs { mentions(input.items, :name(name)) }
 }
+
+// Whether the expression asks for no sum and no repeat, because every input has just the axes that
+// the output has.
+pub spec fn only_rearranges(expression: Expression) -> Bool {
+  every input in expression.inputs {
+    is_within(input.items, expression.output.items)
+      and is_within(expression.output.items, input.items)
+  }
+}
+
+// A number other than 1 is an axis of its own, so no other pattern has it.
+pub spec fn is_within(items: [Item], others: [Item]) -> Bool {
+  every item in items {
+    every term in item.terms {
+      if term.word is :number(size) { size == 1 } else { mentions(others, term.word) }
+    }
+  }
+}

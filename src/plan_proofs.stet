@@ -6,9 +6,10 @@ import ./layout {
   pattern_groups, term_axes,
 }
 import ./meaning {
-  are_only_sizes, are_right_sizes, covered_sizes, group_size, has_name, is_bare_ellipsis, mentions,
-  output_shape_of, shape_of, word_size,
+  are_only_sizes, are_right_sizes, covered_sizes, group_size, has_name, is_bare_ellipsis, is_within,
+  only_rearranges, mentions, output_shape_of, shape_of, word_size,
 }
+import ./planner { has_same_axes, keeps_every_axis }
 import ./shapes { last_factor_is_forced, product, product_of_join }
 import ./solver { Sizes, are_names_of, is_derived, satisfies, settles, solved_shape }
 import ./syntax { Expression, Item, Term }
@@ -390,4 +391,42 @@ proof fn only_place(axes: [Axis], at: Int) {
   prove axes == axes[..at] + [axes[at]] + axes[at + 1..]
   prove axes[..at].count_of(axes[at]) == 0 and axes[at + 1..].count_of(axes[at]) == 0
   prove not axes[..at].has(axes[at]) and not axes[at + 1..].has(axes[at])
+}
+
+pub proof fn rearranging_keeps_every_axis(
+  expression: Expression,
+  shapes: [List<Int>],
+  layout: Layout,
+) {
+  require Size.of(covered_sizes(expression.inputs, shapes).size) is not none
+  require has_groups_of(layout, expression, shapes)
+  claim if only_rearranges(expression) { keeps_every_axis(layout) }
+
+  if not only_rearranges(expression) { return }
+  rank = covered_sizes(expression.inputs, shapes).size
+  prove every at, groups in layout.inputs {
+    has_same_axes(groups.flat_map(group => group), layout.output.flat_map(group => group))
+  } by {
+    prove is_within(expression.inputs[at].items, expression.output.items)
+    prove is_within(expression.output.items, expression.inputs[at].items)
+    prove groups == pattern_groups(expression.inputs[at].items, rank)
+    axes_are_within(expression.inputs[at].items, expression.output.items, rank)
+    axes_are_within(expression.output.items, expression.inputs[at].items, rank)
+  }
+}
+
+proof fn axes_are_within(items: [Item], others: [Item], rank: Size) {
+  require is_within(items, others)
+  claim every axis in pattern_groups(items, rank).flat_map(group => group) {
+    pattern_groups(others, rank).flat_map(group => group).has(axis)
+  }
+
+  prove every axis in pattern_groups(items, rank).flat_map(group => group) {
+    pattern_groups(others, rank).flat_map(group => group).has(axis)
+  } by {
+    axes_of_groups(items, rank, axis)
+    axes_of_groups(others, rank, axis)
+    prove has_axis(items, rank, axis)
+    prove has_axis(others, rank, axis)
+  }
 }

@@ -6,7 +6,7 @@ import ./errors { Error }
 import ./layout { Axis, Group, Layout }
 import ./shapes { element_count }
 import ./solver { Sizes, solved_shape }
-import ./steps { Action, Step }
+import ./steps { Action, Step, has_no_sum_or_repeat }
 
 // An array partway through the plan. Its elements are ordered by `axes`, however `shape` groups
 // them, so it's only reshaped when a step needs that.
@@ -14,9 +14,21 @@ type Operand { array: Size, axes: List<Axis>, shape: List<Int> }
 
 type Planner { sizes: read Sizes, steps: List<Step> = [] }
 
+// Whether every input has just the axes that the output has.
+pub spec fn keeps_every_axis(layout: Layout) -> Bool {
+  every groups in layout.inputs {
+    has_same_axes(groups.flat_map(group => group), layout.output.flat_map(group => group))
+  }
+}
+
+pub spec fn has_same_axes(a: [Axis], b: [Axis]) -> Bool {
+  (every axis in a { b.has(axis) }) and every axis in b { a.has(axis) }
+}
+
 // Returns the steps and the output's shape.
 pub fn choose_steps(layout: Layout, sizes: Sizes) -> (List<Step>, List<Int>) fails Error {
   claim if succeeds { result.1 == solved_shape(layout.output, sizes) }
+  claim if succeeds and keeps_every_axis(layout) { has_no_sum_or_repeat(result.0) }
 
   var planner = Planner { sizes }
   output_shape = planner.shape_of(layout.output)
@@ -28,10 +40,19 @@ pub fn choose_steps(layout: Layout, sizes: Sizes) -> (List<Step>, List<Int>) fai
     for axis in groups.flatten() { last_use[axis] = input }
   }
 
-  for axis in output_axes { last_use[axis] = layout.inputs.size }
+  for at, axis in output_axes {
+    invariant every done in output_axes[..at] { last_use.get(done) == layout.inputs.size }
+
+    last_use[axis] = layout.inputs.size
+  }
 
   var product: Operand? = none
   for input, groups in layout.inputs {
+    invariant if keeps_every_axis(layout) {
+      has_no_sum_or_repeat(planner.steps)
+        and if product is some(left) { has_same_axes(left.axes, output_axes) }
+    }
+
     var operand = Operand { array: input, axes: groups.flatten(), shape: planner.shape_of(groups) }
     finished = Set.of(operand.axes.filter(axis => last_use.get(axis) == input))
     if edit product is some(left) {
@@ -50,6 +71,8 @@ pub fn choose_steps(layout: Layout, sizes: Sizes) -> (List<Step>, List<Int>) fai
 }
 
 fn Planner.sum(edit self, edit operand: Operand, summed: Set<Axis>) fails Error {
+  claim if summed.is_empty() { @steps == old @steps and operand.axes == old operand.axes }
+
   if summed.is_empty() { return }
 
   var positions = List<Int>()
@@ -65,6 +88,13 @@ fn Planner.sum(edit self, edit operand: Operand, summed: Set<Axis>) fails Error 
 // Multiplies `right` into `left`, and sums over the finished axes that they share.
 fn Planner.combine(edit self, edit left: Operand, take right: Operand, finished: Set<Axis>)
     fails Error {
+  claim if succeeds
+      and finished.is_empty()
+      and has_same_axes(old left.axes, (old right).axes)
+      and has_no_sum_or_repeat(old @steps) {
+    has_no_sum_or_repeat(@steps) and left.axes == old left.axes
+  }
+
   in_left = Set.of(left.axes)
   in_right = Set.of(right.axes)
   columns = right.axes.filter(axis => not in_left.has(axis))
@@ -92,6 +122,11 @@ fn Planner.combine(edit self, edit left: Operand, take right: Operand, finished:
 
 // Puts the operand's axes in the order of `axes`, and repeats it along those that it lacks.
 fn Planner.expand(edit self, edit operand: Operand, axes: [Axis]) fails Error {
+  claim if succeeds { operand.axes == axes }
+  claim if has_same_axes(old operand.axes, axes) and has_no_sum_or_repeat(old @steps) {
+    has_no_sum_or_repeat(@steps)
+  }
+
   present = Set.of(operand.axes)
   @transpose(edit operand, axes.filter(axis => present.has(axis)))
   operand.axes = axes
@@ -104,6 +139,8 @@ fn Planner.expand(edit self, edit operand: Operand, axes: [Axis]) fails Error {
 }
 
 fn Planner.transpose(edit self, edit operand: Operand, axes: [Axis]) fails Error {
+  claim if has_no_sum_or_repeat(old @steps) { has_no_sum_or_repeat(@steps) }
+
   if operand.axes == axes { return }
 
   var position = Map<Axis, Int>()

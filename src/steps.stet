@@ -45,6 +45,10 @@ pub table Action.sums_or_repeats(self) -> Bool {
   :reshape or :transpose(_) or :multiply(_) => false
 }
 
+pub spec fn has_no_sum_or_repeat(steps: [Step]) -> Bool {
+  every step in steps { step.action is not :sum(_) | :matmul(_) | :repeat }
+}
+
 // Whether each step fits its arrays, every input is multiplied into array 0 exactly once, and that
 // array ends with the output's shape.
 pub fn is_valid(inputs: [List<Int>], steps: [Step], output: [Int]) -> Bool {
