@@ -7,7 +7,7 @@ must only panic explicitly
 
 import ./src/errors
 import ./src/layout
-import ./src/meaning { are_only_sizes, are_right_sizes, only_rearranges, output_shape_of }
+import ./src/meaning { are_only_sizes, are_right_sizes, is_real, only_rearranges, output_shape_of }
 import ./src/plan_proofs
 import ./src/planner
 import ./src/shapes { product }
@@ -51,6 +51,14 @@ pub fn plan(expression: Str, input_shapes: [List<Int>], given: [(Str, Int)] = []
       and result.output_shape == output_shape_of(parsed, result.sizes, input_shapes)
   }
 
+  // A conflict points to two real uses of one name, which disagree.
+  claim if fails :conflict(first, second) and syntax.parse(expression) returns parsed {
+    first.name == second.name
+      and first.size != second.size
+      and is_real(first, parsed, input_shapes, given)
+      and is_real(second, parsed, input_shapes, given)
+  }
+
   // No size is a guess, since no other would have fitted.
   claim if succeeds and syntax.parse(expression) returns parsed {
     are_only_sizes(result.sizes, parsed, input_shapes, given)
@@ -69,6 +77,7 @@ pub fn plan(expression: Str, input_shapes: [List<Int>], given: [(Str, Int)] = []
 
   written = syntax.parse(expression)
   laid_out = layout.lay_out(written, input_shapes, given)
+  proof plan_proofs.stated_uses_are_real(written, input_shapes, given, laid_out)
   solution = solver.solve(laid_out.equations)
   (chosen, output_shape) = planner.choose_steps(laid_out, solution)
   if not is_valid(input_shapes, chosen, output_shape) {

@@ -1,6 +1,7 @@
 // What an expression says about sizes and shapes, for the claims of `plan`. It's worded from the
 // notation alone, and calls none of the code that it judges.
 
+import ./errors { Use }
 import ./shapes { product }
 import ./syntax { Expression, Item, Pattern, Term, Word }
 
@@ -102,6 +103,26 @@ pub spec fn is_within(items: [Item], others: [Item]) -> Bool {
   every item in items {
     every term in item.terms {
       if term.word is :number(size) { size == 1 } else { mentions(others, term.word) }
+    }
+  }
+}
+
+// Whether the caller really did give this name this size, at the place that the use points to.
+pub spec fn is_real(
+  use: Use,
+  expression: Expression,
+  shapes: [List<Int>],
+  given: [(Str, Int)],
+) -> Bool {
+  match use.source {
+    :given => any (name, size) in given { name == use.name and size == use.size }
+    :number(_) => false
+    :input(place) => {
+      pattern = expression.inputs.get(place.input) else return false
+      shape = shapes.get(place.input) else return false
+      shape.get(place.axis) == use.size and any item in pattern.items {
+        item.span == place.span and mentions([item], :name(use.name))
+      }
     }
   }
 }

@@ -1,17 +1,18 @@
 // Carries what's proved of the solver's equations over to the expression that the caller wrote.
 
+import ./errors { Use }
 import ./layout {
   Axis, Equation, Group, Layout, has_equation, has_every_equation, has_groups_of,
   has_only_true_equations, has_number_equations, has_shape_equations, item_groups, names_match,
   pattern_groups, term_axes,
 }
 import ./meaning {
-  are_only_sizes, are_right_sizes, covered_sizes, group_size, has_name, is_bare_ellipsis, is_within,
-  only_rearranges, mentions, output_shape_of, shape_of, word_size,
+  are_only_sizes, are_right_sizes, covered_sizes, group_size, has_name, is_bare_ellipsis, is_real,
+  is_within, only_rearranges, mentions, output_shape_of, shape_of, word_size,
 }
 import ./planner { has_same_axes, keeps_every_axis }
 import ./shapes { last_factor_is_forced, product, product_of_join }
-import ./solver { Sizes, are_names_of, is_derived, satisfies, settles, solved_shape }
+import ./solver { Sizes, are_names_of, is_derived, is_stated, satisfies, settles, solved_shape }
 import ./syntax { Expression, Item, Term }
 
 // All that `lay_out` and `solve` claim.
@@ -428,5 +429,31 @@ proof fn axes_are_within(items: [Item], others: [Item], rank: Size) {
     axes_of_groups(others, rank, axis)
     prove has_axis(items, rank, axis)
     prove has_axis(others, rank, axis)
+  }
+}
+
+pub proof fn stated_uses_are_real(
+  expression: Expression,
+  shapes: [List<Int>],
+  given: [(Str, Int)],
+  layout: Layout,
+) {
+  require Size.of(covered_sizes(expression.inputs, shapes).size) is not none
+  require has_only_true_equations(layout, expression, shapes, given)
+  claim every use: Use {
+    if is_stated(:name(use.name), use, layout.equations) { is_real(use, expression, shapes, given) }
+  }
+
+  rank = covered_sizes(expression.inputs, shapes).size
+  prove every use: Use {
+    if is_stated(:name(use.name), use, layout.equations) { is_real(use, expression, shapes, given) }
+  } by {
+    if use.source is :input(place) and expression.inputs.get(place.input) is some(pattern) {
+      prove every item in pattern.items {
+        if item_groups(item, rank).has([:name(use.name)]) { mentions([item], :name(use.name)) }
+      } by {
+        axes_of_item(item, rank, :name(use.name))
+      }
+    }
   }
 }

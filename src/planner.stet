@@ -29,6 +29,7 @@ pub spec fn has_same_axes(a: [Axis], b: [Axis]) -> Bool {
 pub fn choose_steps(layout: Layout, sizes: Sizes) -> (List<Step>, List<Int>) fails Error {
   claim if succeeds { result.1 == solved_shape(layout.output, sizes) }
   claim if succeeds and keeps_every_axis(layout) { has_no_sum_or_repeat(result.0) }
+  claim succeeds or fails :too_large(_)
 
   var planner = Planner { sizes }
   output_shape = planner.shape_of(layout.output)
@@ -71,6 +72,7 @@ pub fn choose_steps(layout: Layout, sizes: Sizes) -> (List<Step>, List<Int>) fai
 }
 
 fn Planner.sum(edit self, edit operand: Operand, summed: Set<Axis>) fails Error {
+  claim succeeds or fails :too_large(_)
   claim if summed.is_empty() { @steps == old @steps and operand.axes == old operand.axes }
 
   if summed.is_empty() { return }
@@ -88,6 +90,7 @@ fn Planner.sum(edit self, edit operand: Operand, summed: Set<Axis>) fails Error 
 // Multiplies `right` into `left`, and sums over the finished axes that they share.
 fn Planner.combine(edit self, edit left: Operand, take right: Operand, finished: Set<Axis>)
     fails Error {
+  claim succeeds or fails :too_large(_)
   claim if succeeds
       and finished.is_empty()
       and has_same_axes(old left.axes, (old right).axes)
@@ -122,6 +125,7 @@ fn Planner.combine(edit self, edit left: Operand, take right: Operand, finished:
 
 // Puts the operand's axes in the order of `axes`, and repeats it along those that it lacks.
 fn Planner.expand(edit self, edit operand: Operand, axes: [Axis]) fails Error {
+  claim succeeds or fails :too_large(_)
   claim if succeeds { operand.axes == axes }
   claim if has_same_axes(old operand.axes, axes) and has_no_sum_or_repeat(old @steps) {
     has_no_sum_or_repeat(@steps)
@@ -139,6 +143,7 @@ fn Planner.expand(edit self, edit operand: Operand, axes: [Axis]) fails Error {
 }
 
 fn Planner.transpose(edit self, edit operand: Operand, axes: [Axis]) fails Error {
+  claim succeeds or fails :too_large(_)
   claim if has_no_sum_or_repeat(old @steps) { has_no_sum_or_repeat(@steps) }
 
   if operand.axes == axes { return }

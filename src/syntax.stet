@@ -36,6 +36,8 @@ pub fn parse(text: Str) -> Expression fails Error {
     every input in result.inputs { has_one_ellipsis_at_most(input.items) }
   }
 
+  claim succeeds or fails :syntax(_, _) | :duplicate_axis(_, _, _)
+
   var scanner = scan.new(text)
   var inputs: List<Pattern> = [read_pattern(edit scanner)]
   while scanner.eat(",") { inputs.push(read_pattern(edit scanner)) }
