@@ -1,0 +1,58 @@
+// Plans random expressions with sizes near the limit of an Int, where a count could wrap around or
+// a step could fail its check.
+
+import random
+import ./cases { Case, Pattern, is_name, names, random_case }
+
+const extremes: List<Int> = [0, 1, 1, 2, 3, 1 << 16, 1 << 31, 1 << 32, 1 << 62, Int.max_value()]
+
+// Returns none if the product doesn't fit in an Int.
+fn exact_product(sizes: [Int]) -> Int? {
+  if sizes.has(0) { return 0 }
+  var result = 1
+  for size in sizes { result = try result.checked_mul(size) }
+  result
+}
+
+fn exact_shape(case: Case, pattern: Pattern) -> List<Int>? {
+  var shape = List<Int>()
+  for group in case.groups(pattern) {
+    shape.push(try exact_product(group.map(axis => case.sizes[axis])))
+  }
+
+  shape
+}
+
+test "huge sizes get an exact plan, or are refused for a count that really is too large" {
+  var rng = random.new(0), planned = 0, refused = 0
+  for seed in 0..5_000 {
+    var case = random_case(u32(seed))
+    case.given = case.used().filter(is_name)
+    for axis in case.used().filter(each => not case.is_number(each)) {
+      case.sizes[axis] = extremes[rng.below(extremes.size)]
+    }
+
+    // No caller could pass a shape whose sizes don't fit.
+    shapes = case.inputs.filter_map(pattern => exact_shape(case, pattern))
+    if shapes.size < case.inputs.size { continue }
+
+    all_sizes = case.used().map(axis => case.sizes[axis])
+    has_room = exact_product(all_sizes.filter(size => size > 0)) is not none
+    plan = case.plan(shapes) catch error {
+      expect not has_room and error is :too_large(sizes) and exact_product(sizes) is none
+      expect error.spans().is_empty()
+      refused += 1
+      continue
+    }
+
+    expect plan.sizes == Map.of(case.given, axis => (names[axis], case.sizes[axis]))
+    expect plan.output_shape == exact_shape(case, case.output)
+    expect (shapes + plan.steps.map(step => step.shape)).all(
+      shape => exact_product(shape) is not none
+    )
+    if not has_room { planned += 1 }
+  }
+
+  // Some plans only fit because of a 0, or because an axis is summed early.
+  expect planned > 300 and refused > 300
+}
