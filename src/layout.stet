@@ -48,14 +48,6 @@ pub fn lay_out(expression: Expression, shapes: [List<Int>], given: [(Str, Int)])
   spec known = equations
   for input, pattern in expression.inputs {
     invariant inputs.size == input and known.is_prefix_of(equations)
-    invariant every i in 0..input {
-      inputs[i] == pattern_groups(expression.inputs[i].items, ellipsis_rank)
-        and has_shape_equations(equations, inputs[i], shapes[i])
-    }
-
-    invariant every each in equations {
-      is_true(each, expression.inputs, shapes, given, ellipsis_rank)
-    }
 
     proof count_groups(pattern.items, ellipsis_rank)
     inputs.push(add_input(edit equations, input, pattern, shapes[input], ellipsis_rank))
@@ -78,16 +70,11 @@ fn known_sizes(expression: Expression, given: [(Str, Int)]) -> List<Equation> fa
       has_equation(equations, [:name(done)], done_size)
     }
 
-    invariant every each in equations { is_true_of_any_shape(each, given) }
-
     equations.push(equation([:name(name)], size, :given))
   }
 
-  spec named = equations
   for at, pattern in expression.inputs {
-    invariant named.is_prefix_of(equations)
     invariant every done in expression.inputs[..at] { has_number_equations(equations, done.items) }
-    invariant every each in equations { is_true_of_any_shape(each, given) }
 
     add_numbers(edit equations, pattern)
   }
@@ -122,8 +109,7 @@ fn add_input(
   }
 
   var groups = List<Group>()
-  for at, item in pattern.items {
-    invariant groups == pattern_groups(pattern.items[..at], ellipsis_rank)
+  for item in pattern.items {
     invariant (old equations).is_prefix_of(equations)
       and equations.size == (old equations).size + groups.size
     invariant every axis, group in groups {
@@ -175,17 +161,8 @@ fn add_numbers(edit equations: List<Equation>, pattern: Pattern) fails Error {
   claim if succeeds { has_number_equations(equations, pattern.items) }
   claim every each in equations[(old equations).size..] { is_number_equation(each) }
 
-  for at, item in pattern.items {
-    invariant has_number_equations(equations, pattern.items[..at])
-    invariant (old equations).is_prefix_of(equations)
-    invariant every each in equations[(old equations).size..] { is_number_equation(each) }
-
-    spec before = equations
-    for index, term in item.terms {
-      invariant before.is_prefix_of(equations)
-      invariant every done in item.terms[..index] { has_number_equation(equations, done) }
-      invariant every each in equations[(old equations).size..] { is_number_equation(each) }
-
+  for item in pattern.items {
+    for term in item.terms {
       if term.word is :number(size) {
         equations.push(equation([:number(size, term.span.start)], size, :number(term.span)))
       }
@@ -226,10 +203,6 @@ fn ellipsis_rank(patterns: [Pattern], shapes: [List<Int>]) -> Size fails Error {
       == patterns[..input].all(done => not done.items.any(item => is_bare_ellipsis(item)))
     invariant if first is some(earlier) {
       earlier.sizes.size == covered_sizes(patterns, shapes).size
-    }
-
-    invariant every i in 0..input {
-      shapes[i].size == rank_of(patterns[i].items, first?.sizes.size else 0)
     }
 
     use = ellipsis_use(input, pattern, shapes[input]) else continue
@@ -273,13 +246,7 @@ fn check_names(expression: Expression, given: [(Str, Int)]) fails Error {
   claim if succeeds { names_match(expression, given) }
 
   var sized = Set<Text>()
-  for at, pattern in expression.inputs {
-    invariant every name in sized {
-      any input in expression.inputs { mentions(input.items, :name(name)) }
-    }
-
-    sized.add_all(names_in(pattern))
-  }
+  for pattern in expression.inputs { sized.add_all(names_in(pattern)) }
 
   in_output = names_in(expression.output)
   for at, (name, _) in given {

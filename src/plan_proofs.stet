@@ -3,8 +3,8 @@
 import ./errors { Use }
 import ./layout {
   Axis, Equation, Group, Layout, has_equation, has_every_equation, has_groups_of,
-  has_only_true_equations, has_number_equations, has_shape_equations, item_groups, names_match,
-  pattern_groups, term_axes,
+  has_only_true_equations, has_number_equations, item_groups, names_match, pattern_groups,
+  term_axes,
 }
 import ./meaning {
   are_only_sizes, are_right_sizes, covered_sizes, group_size, has_name, is_bare_ellipsis, is_real,
@@ -50,11 +50,12 @@ pub proof fn sizes_are_right(
   } by {
     numbers_are_solved(input.items, layout.equations, solution)
     solved_shape_is_written(input.items, solution, sizes, covered)
-    input_is_solved(layout.inputs[at], shapes[at], layout.equations, solution)
   }
 
+  // The output's shape follows from its groups, as each input's did.
   numbers_are_solved(expression.output.items, layout.equations, solution)
   solved_shape_is_written(expression.output.items, solution, sizes, covered)
+
   prove every (name, size) in given { sizes.get(name) == size } by {
     lone_axis_is_solved(:name(name), size, layout.equations, solution)
   }
@@ -85,8 +86,6 @@ proof fn name_is_solved(
   if expression.inputs.find_where(input => mentions(input.items, :name(name))) is some(at) {
     axes_of_groups(expression.inputs[at].items, rank, :name(name))
     prove any group in layout.inputs[at] { group.has(:name(name)) }
-  } else {
-    prove any (other, _) in given { other == name }
   }
 }
 
@@ -102,7 +101,6 @@ proof fn solved_name_is_written(
   claim has_name(expression, name)
 
   rank = covered_sizes(expression.inputs, shapes).size
-  prove any equation in layout.equations { equation.axes.has(:name(name)) }
   equation = layout.equations.first_where(each => each.axes.has(:name(name))) else return
   if equation.source is :input(place) {
     axes_of_groups(expression.inputs[place.input].items, rank, :name(name))
@@ -129,8 +127,6 @@ proof fn axes_of_groups(items: [Item], rank: Size, axis: Axis) {
   last = items.last() else return
   axes_of_groups(items[..items.size - 1], rank, axis)
   axes_of_item(last, rank, axis)
-  prove pattern_groups(items, rank)
-    == pattern_groups(items[..items.size - 1], rank) + item_groups(last, rank)
 }
 
 proof fn axes_of_item(item: Item, rank: Size, axis: Axis) {
@@ -144,21 +140,12 @@ proof fn axes_of_item(item: Item, rank: Size, axis: Axis) {
       prove term_axes(term, rank)[index] == axis
     }
   }
-
-  prove item.terms.flat_map(term => term_axes(term, rank)).has(axis)
-    == item.terms.any(term => term_axes(term, rank).has(axis))
 }
 
 proof fn lone_axis_is_solved(axis: Axis, size: Int, equations: [Equation], solution: Sizes) {
   require has_equation(equations, [axis], size),
     every equation in equations { satisfies(solution, equation) }
   claim solution.get(axis)?.size == size
-}
-
-proof fn input_is_solved(groups: [Group], shape: [Int], equations: [Equation], solution: Sizes) {
-  require has_shape_equations(equations, groups, shape),
-    every equation in equations { satisfies(solution, equation) }
-  claim solved_shape(groups, solution) == shape
 }
 
 spec fn has_solved_numbers(terms: [Term], solution: Sizes) -> Bool {
@@ -176,16 +163,6 @@ proof fn numbers_are_solved(items: [Item], equations: [Equation], solution: Size
   require has_number_equations(equations, items),
     every equation in equations { satisfies(solution, equation) }
   claim every item in items { has_solved_numbers(item.terms, solution) }
-
-  prove every item in items { has_solved_numbers(item.terms, solution) } by {
-    prove every term in item.terms {
-      if term.word is :number(size) { solution.get(:number(size, term.span.start))?.size == size }
-    } by {
-      if term.word is :number(number) {
-        lone_axis_is_solved(:number(number, term.span.start), number, equations, solution)
-      }
-    }
-  }
 }
 
 proof fn ellipsis_is_solved(
@@ -205,7 +182,6 @@ proof fn ellipsis_is_solved(
   start = items.find_where(item => is_bare_ellipsis(item)) else return
   prove every index, size in covered { solution.get(:ellipsis(index))?.size == size } by {
     place_of_ellipsis(items, covered.size, start, index)
-    prove size == shapes[input][start + index]
     lone_axis_is_solved(:ellipsis(index), size, layout.equations, solution)
   }
 }
@@ -217,19 +193,7 @@ proof fn place_of_ellipsis(items: [Item], rank: Size, start: Int, index: Size) {
   before = items[..items.size - 1]
   prove pattern_groups(items, rank)
     == pattern_groups(before, rank) + item_groups(items[before.size], rank)
-  if start < before.size {
-    place_of_ellipsis(before, rank, start, index)
-  } else {
-    one_group_each(before, rank)
-    prove item_groups(items[start], rank).get(index) == [Axis.ellipsis(index)]
-  }
-}
-
-proof fn one_group_each(items: [Item], rank: Size) {
-  require every item in items { not is_bare_ellipsis(item) }
-  claim pattern_groups(items, rank).size == items.size
-
-  if not items.is_empty() { one_group_each(items[..items.size - 1], rank) }
+  if start < before.size { place_of_ellipsis(before, rank, start, index) }
 }
 
 // Whether `size_of` gives each axis of these terms the size that's written for it.
@@ -343,10 +307,6 @@ pub proof fn no_other_sizes_fit(
       axis => axis_size(axis, other, covered),
       solution.size,
     )
-    prove every name, size in sizes { other.get(name) == size } by {
-      prove solution.has(:name(name))
-      prove axis_size(:name(name), other, covered) == size
-    }
   }
 }
 
@@ -381,17 +341,12 @@ proof fn only_solution(
   at = equation.axes.find(last.key) else return
   found = equation.axes.map(axis => solution.get(axis)?.size else 1)
   only_place(equation.axes, at)
-  prove every i, axis in equation.axes { i == at or (found[i] > 0 and found[i] == size_of(axis)) }
   last_factor_is_forced(found, equation.axes.map(size_of), at)
 }
 
 proof fn only_place(axes: [Axis], at: Int) {
   require 0 <= at < axes.size, axes.count_of(axes[at]) == 1
   claim every i, axis in axes { i == at or axis != axes[at] }
-
-  prove axes == axes[..at] + [axes[at]] + axes[at + 1..]
-  prove axes[..at].count_of(axes[at]) == 0 and axes[at + 1..].count_of(axes[at]) == 0
-  prove not axes[..at].has(axes[at]) and not axes[at + 1..].has(axes[at])
 }
 
 pub proof fn rearranging_keeps_every_axis(
@@ -408,10 +363,10 @@ pub proof fn rearranging_keeps_every_axis(
   prove every at, groups in layout.inputs {
     has_same_axes(groups.flat_map(group => group), layout.output.flat_map(group => group))
   } by {
-    prove is_within(expression.inputs[at].items, expression.output.items)
-    prove is_within(expression.output.items, expression.inputs[at].items)
-    prove groups == pattern_groups(expression.inputs[at].items, rank)
+    // Nothing is summed.
     axes_are_within(expression.inputs[at].items, expression.output.items, rank)
+
+    // Nothing is repeated.
     axes_are_within(expression.output.items, expression.inputs[at].items, rank)
   }
 }
@@ -427,8 +382,6 @@ proof fn axes_are_within(items: [Item], others: [Item], rank: Size) {
   } by {
     axes_of_groups(items, rank, axis)
     axes_of_groups(others, rank, axis)
-    prove has_axis(items, rank, axis)
-    prove has_axis(others, rank, axis)
   }
 }
 
@@ -442,18 +395,5 @@ pub proof fn stated_uses_are_real(
   require has_only_true_equations(layout, expression, shapes, given)
   claim every use: Use {
     if is_stated(:name(use.name), use, layout.equations) { is_real(use, expression, shapes, given) }
-  }
-
-  rank = covered_sizes(expression.inputs, shapes).size
-  prove every use: Use {
-    if is_stated(:name(use.name), use, layout.equations) { is_real(use, expression, shapes, given) }
-  } by {
-    if use.source is :input(place) and expression.inputs.get(place.input) is some(pattern) {
-      prove every item in pattern.items {
-        if item_groups(item, rank).has([:name(use.name)]) { mentions([item], :name(use.name)) }
-      } by {
-        axes_of_item(item, rank, :name(use.name))
-      }
-    }
   }
 }

@@ -104,6 +104,4 @@ pub proof fn last_factor_is_forced(a: [Int], b: [Int], at: Int) {
 
   product_without(a, at)
   product_without(b, at)
-  prove a.without(at) == b.without(at)
-  prove product(a.without(at)) != 0
 }

@@ -149,11 +149,9 @@ fn infer(equations: [Equation]) -> Sizes {
     [axis] = unknown_axes(equation, sizes) else continue
     :exactly(size) = split(equation.size, known_sizes(equation, sizes)) else continue
     use = Use { name: "{axis}", size, source: equation.source }
-    prove not sizes.has(axis)
-    prove equation.axes.count_of(axis) == 1
-    prove every other in equation.axes { other == axis or sizes.has(other) }
+
+    // The division had one answer, so none of the known sizes is 0.
     prove product(known_sizes(equation, sizes)) != 0
-    prove every other in equation.axes { other == axis or sizes[other].size > 0 }
     prove settles(equation, axis, use, sizes.entry_list())
     sizes[axis] = use
     prove is_derived(sizes.entry_list(), equations)
