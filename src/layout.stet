@@ -44,7 +44,7 @@ pub fn lay_out(expression: Expression, shapes: [List<Int>], given: [(Str, Int)])
   check_names(expression, given)
   ellipsis_rank = ellipsis_rank(expression.inputs, shapes)
 
-  var equations = known_sizes(expression, given), inputs = List<List<Group>>()
+  var equations = known_equations(expression, given), inputs = List<List<Group>>()
   spec known = equations
   for input, pattern in expression.inputs {
     invariant inputs.size == input and known.is_prefix_of(equations)
@@ -58,7 +58,8 @@ pub fn lay_out(expression: Expression, shapes: [List<Int>], given: [(Str, Int)])
 }
 
 // Returns the equations that don't depend on any shape.
-fn known_sizes(expression: Expression, given: [(Str, Int)]) -> List<Equation> fails Error {
+fn known_equations(expression: Expression, given: [(Str, Int)]) -> List<Equation> fails Error {
+  claim succeeds or fails :negative_size(_, _)
   claim if succeeds { has_known_equations(result, expression, given) }
   claim if succeeds {
     every each in result { is_true_of_any_shape(each, given) }
@@ -91,55 +92,25 @@ fn add_input(
   shape: [Int],
   ellipsis_rank: Size,
 ) -> List<Group> fails Error {
+  spec start = (old equations).size
+
+  claim succeeds or fails :negative_size(_, _)
   claim (old equations).is_prefix_of(equations)
-  claim if succeeds { result == pattern_groups(pattern.items, ellipsis_rank) }
-  claim if succeeds { equations.size == (old equations).size + result.size }
   claim if succeeds {
-    every axis, group in result {
-      describes(
-        equations[(old equations).size + axis],
-        input,
-        axis,
-        group,
-        pattern.items,
-        shape,
-        ellipsis_rank,
-      )
-    }
+    result == pattern_groups(pattern.items, ellipsis_rank)
+      and describe_input(equations[start..], input, result, pattern, shape, ellipsis_rank)
   }
 
   var groups = List<Group>()
   for item in pattern.items {
     invariant (old equations).is_prefix_of(equations)
-      and equations.size == (old equations).size + groups.size
-    invariant every axis, group in groups {
-      describes(
-        equations[(old equations).size + axis],
-        input,
-        axis,
-        group,
-        pattern.items,
-        shape,
-        ellipsis_rank,
-      )
-    }
+    invariant describe_input(equations[start..], input, groups, pattern, shape, ellipsis_rank)
 
     spec before = groups
     for index, group in groups_of(item, ellipsis_rank) {
       invariant groups == before + item_groups(item, ellipsis_rank)[..index]
       invariant (old equations).is_prefix_of(equations)
-        and equations.size == (old equations).size + groups.size
-      invariant every axis, done in groups {
-        describes(
-          equations[(old equations).size + axis],
-          input,
-          axis,
-          done,
-          pattern.items,
-          shape,
-          ellipsis_rank,
-        )
-      }
+      invariant describe_input(equations[start..], input, groups, pattern, shape, ellipsis_rank)
 
       place = InputAxis { input, axis: groups.size, span: item.span }
       size = shape.get(place.axis) else panic("the ranks were checked")
@@ -192,6 +163,7 @@ fn groups_of(item: Item, ellipsis_rank: Size) -> List<Group> {
 // Checks each input's number of axes, and returns how many of them the ellipsis covers.
 fn ellipsis_rank(patterns: [Pattern], shapes: [List<Int>]) -> Size fails Error {
   proved require patterns.size == shapes.size
+  claim succeeds or fails :wrong_rank(_) | :ellipsis_conflict(_, _)
   claim if succeeds { result == covered_sizes(patterns, shapes).size }
   claim if succeeds {
     every input, pattern in patterns { shapes[input].size == rank_of(pattern.items, result) }
@@ -243,6 +215,7 @@ fn ellipsis_use(input: Size, pattern: Pattern, shape: [Int]) -> EllipsisUse? fai
 // Refuses an output axis that has no size, and a size that has no axis. That's probably a
 // misspelled name, and ignoring it would skip a check that the caller asked for.
 fn check_names(expression: Expression, given: [(Str, Int)]) fails Error {
+  claim succeeds or fails :unused_size(_) | :missing_size(_, _)
   claim if succeeds { names_match(expression, given) }
 
   var sized = Set<Text>()

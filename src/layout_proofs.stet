@@ -2,6 +2,7 @@
 
 part of layout
 
+// The axes that a term stands for.
 pub spec fn term_axes(term: Term, ellipsis_rank: Size) -> [Axis] {
   match term.word {
     :name(name) => [:name(name)]
@@ -29,6 +30,7 @@ spec fn rank_of(items: [Item], ellipsis_rank: Int) -> Int {
   }
 }
 
+// Whether each array has the groups that its pattern describes.
 pub spec fn has_groups_of(layout: Layout, expression: Expression, shapes: [List<Int>]) -> Bool {
   rank = covered_sizes(expression.inputs, shapes).size
   layout.inputs.size == expression.inputs.size
@@ -118,6 +120,20 @@ pub spec fn is_true_of_any_shape(each: Equation, given: [(Str, Int)]) -> Bool {
 
 pub spec fn is_number_equation(each: Equation) -> Bool {
   each.source is :number(_) and each.axes is [:number(size, _)] and each.size == size
+}
+
+// Whether there's one equation for each of these axes of an input, in order.
+spec fn describe_input(
+  equations: [Equation],
+  input: Int,
+  groups: [Group],
+  pattern: Pattern,
+  shape: [Int],
+  ellipsis_rank: Size,
+) -> Bool {
+  equations.size == groups.size and every axis, group in groups {
+    describes(equations[axis], input, axis, group, pattern.items, shape, ellipsis_rank)
+  }
 }
 
 // Whether the equation is about this axis of this input, and points to the item that stands for it.
