@@ -56,12 +56,26 @@ Put the inputs in a list. Each step replaces `arrays[step.array]` with an array 
 Inputs are combined from left to right, with no search for a cheaper order, so put those that share axes next to each other.
 
 ## What's proved
-- A plan with no `sum`, `matmul` or `repeat` has as many elements in its output as in each input.
-- The solver only succeeds if one size for each axis meets every given size and every axis of every input. Reading those from the expression and the shapes is only tested.
-- A group's last unknown size is the only one that multiplies out exactly, and the division is only refused when no size fits or every size does. That a group waits until it has just one unknown is only tested.
+These start from the expression as the parser read it. src/meaning.stet says what the notation means, and the claims are on `plan` in axes.stet.
+
+- **A name has one size everywhere.** `plan.sizes` has just the expression's names. With those sizes, and the same sizes for every ellipsis, each input's pattern gives its shape, each given size is met, and the output's pattern gives `plan.output_shape`.
+- **No size is guessed.** Each comes from a place where it was the only unknown, by an exact division, and no other sizes for the names would have fitted. A division is only refused when no size fits or every size does.
+- **A `conflict` error is true.** Its two uses have the same name and different sizes. Each is a given size, or a size in an input's shape along with the span of a part of that input's pattern that has the name.
+- **No element is lost or invented.** A plan with no `sum`, `matmul` or `repeat` has as many elements in its output as in each input. A plan has none of those steps if every input has just the output's names, all or none of the arrays have an ellipsis, and the only number is 1.
 - Element counts are exact, and never wrap around.
 - No expression or shape makes planning loop forever.
 
-**Checked on every call:** each step fits the arrays that it's applied to, every input is used once, and the last step leaves the output's shape. A plan that failed this check would be a bug, and panics.
+None of that says when a plan is found, or which error a bad call gets.
 
-**Only tested:** parsing, the errors and the places that they point to, that a plan is found whenever the sizes can be, and that its output shape and its elements are the ones that the expression describes. tests/model.tests compares thousands of random expressions with a direct evaluation, and test/large.stet plans expressions with 100,000 axes.
+**Checked on every call:** each step fits the arrays that it's applied to, every input is used once, and the last step leaves the output's shape. A plan that failed this check would be a bug, and panics. The element count's proof rests on this check.
+
+**Only tested:**
+| What | Where |
+|-|-|
+| A plan is found whenever the sizes can be, and its steps put each element in its place | tests/model.tests compares 3,000 random expressions with a direct evaluation |
+| Parsing, and the errors for a wrong expression, rank or name | src/syntax.tests, and tests/mistakes.tests, which makes one mistake in a random expression |
+| Sizes that disagree get a true error, and its message, `spans()` and `explain` show each place that it rests on | tests/wrong_sizes.tests, on 5,000 random calls |
+| Planning doesn't panic, and `too_large` is only for a count that doesn't fit | All of those, and tests/huge_sizes.tests |
+| Planning stays fast | test/large.stet, with 100,000 axes |
+
+The random expressions (tests/cases.tests) have up to six inputs, five names and four numbers, with ellipses and nested parentheses.
