@@ -44,6 +44,8 @@ pub type Error =
   | syntax(SyntaxProblem, Span)
   // One array has this name, or the ellipsis, in both of these places.
   | duplicate_axis(Text, Span, Span)
+  // These places have the same name in different code points, such as é as one and as two.
+  | two_spellings(Text, Span, Span)
   | wrong_input_count(WrongInputCount)
   | wrong_rank(WrongRank)
   | negative_size(Int, Source)
@@ -67,7 +69,7 @@ pub type Error =
 pub fn Error.spans(self) -> List<Span> {
   match self {
     :syntax(_, span) | :missing_size(_, span) => [span]
-    :duplicate_axis(_, first, second) => [first, second]
+    :duplicate_axis(_, first, second) | :two_spellings(_, first, second) => [first, second]
     :wrong_rank(wrong) => [wrong.span]
     :negative_size(_, source) => source.spans()
     :ellipsis_conflict(first, second) => [first.span, second.span]
@@ -123,6 +125,8 @@ pub Error is Shown {
       :syntax(problem, span) => "at byte {span.start}: {problem.message}"
       :duplicate_axis(name, first, second) =>
         "{name} is used twice in one array, at bytes {first.start} and {second.start}"
+      :two_spellings(name, first, second) =>
+        "{name} is typed with different code points at bytes {first.start} and {second.start}"
       :wrong_input_count(count) =>
         "expected {count.expected.with_noun("shape", "shapes")}, but got {count.actual}"
       :wrong_rank(wrong) =>

@@ -36,7 +36,7 @@ pub fn parse(text: Str) -> Expression fails Error {
     every input in result.inputs { has_one_ellipsis_at_most(input.items) }
   }
 
-  claim succeeds or fails :syntax(_, _) | :duplicate_axis(_, _, _)
+  claim succeeds or fails :syntax(_, _) | :duplicate_axis(_, _, _) | :two_spellings(_, _, _)
 
   var scanner = scan.new(text)
   var inputs: List<Pattern> = [read_pattern(edit scanner)]
@@ -52,6 +52,9 @@ pub fn parse(text: Str) -> Expression fails Error {
 
   expression = Expression { inputs, output }
   check_ellipses(expression)
+
+  // Text in ASCII has only one spelling.
+  if not text.is_ascii() { check_spellings(expression) }
   expression
 }
 
@@ -115,7 +118,7 @@ fn read_term(edit scanner: scan.Scanner) -> Term fails Error {
 
   if scanner.eat(")") { fail :syntax(:unopened_group, span_since(scanner, start)) }
 
-  text = scanner.eat_chars_while(c => c is '0'..='9' | '_' or unicode.is_letter(c))
+  text = scanner.eat_chars_while(is_in_word)
   if text.is_empty() {
     _ = scanner.next()
     fail :syntax(:unexpected_character, span_since(scanner, start))
@@ -126,6 +129,11 @@ fn read_term(edit scanner: scan.Scanner) -> Term fails Error {
   if not text.bytes.all(byte => byte.is_digit()) { fail :syntax(:name_starts_with_digit, span) }
   number = text.to_int() else fail :syntax(:number_too_large, span)
   Term { word: :number(number), span }
+}
+
+// An invisible letter would make two axes of what looks like one name.
+fn is_in_word(c: Char) -> Bool {
+  c is '0'..='9' | '_' or (unicode.is_letter(c) and not unicode.is_default_ignorable(c))
 }
 
 // A name that's twice in an input would pick out a diagonal, and one that's twice in the output
@@ -169,6 +177,21 @@ fn check_ellipses(expression: Expression) fails Error {
   if expression.inputs.any(input => input.items.any(item => item.is_ellipsis())) { return }
   if expression.output.items.first_where(item => item.has_ellipsis()) is some(item) {
     fail :syntax(:ellipsis_only_in_output, item.span)
+  }
+}
+
+// Unicode can spell the same text in several ways. Two of them can't be two axes, since they look
+// alike, and they can't be one, since a plan's `sizes` would then lack one of the caller's names.
+fn check_spellings(expression: Expression) fails Error {
+  claim succeeds or fails :two_spellings(_, _, _)
+
+  var first_uses = Map<Text, Term>()
+  for pattern in expression.inputs + [expression.output] {
+    for term in pattern.items.flat_map(item => item.terms) {
+      :name(name) = term.word else continue
+      first = first_uses.get_or_insert(unicode.nfc(name), term)
+      if first.word != term.word { fail :two_spellings(name, first.span, term.span) }
+    }
   }
 }
 

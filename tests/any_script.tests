@@ -31,15 +31,28 @@ test "no two spellings of the same text are two axes" {
   for c in decomposable {
     name = "a{c}"
     for other in [unicode.nfd(name), unicode.nfc(name)] {
-      if are_two_axes(name, other) or are_two_axes(other, name) { panic("{name} is two axes") }
+      expect not are_two_axes(name, other) and not are_two_axes(other, name)
     }
   }
 }
 
 test "no invisible character tells two axes apart" {
   for c in characters_where(unicode.is_default_ignorable) {
-    for name in ["{c}ab", "a{c}b", "ab{c}"] {
-      if are_two_axes("ab", name) { panic("U+{Int(c).hex(4)} makes another axis") }
-    }
+    for name in ["{c}ab", "a{c}b", "ab{c}"] { expect not are_two_axes("ab", name) }
   }
+}
+
+fn explained(expression: Str, shapes: [List<Int>], given: [(Str, Int)] = []) -> Text {
+  _ = axes.plan(expression, shapes, given) catch e { return e.explain(expression) }
+  "accepted"
+}
+
+test "either spelling works alone, and both are shown if they meet" {
+  name = each("\u{3a9}", "\u{2126}")
+  expect axes.plan("({name} b) -> {name}", [[6]], [(name, 2)]).sizes[name] == 2
+  expect explained("\u{3a9} -> b \u{2126}", [[2]]) == """
+    \u{2126} is typed with different code points at bytes 0 and 8
+      \u{3a9} -> b \u{2126}
+      ^      ^
+    """
 }
