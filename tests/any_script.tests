@@ -56,3 +56,10 @@ test "either spelling works alone, and both are shown if they meet" {
       ^      ^
     """
 }
+
+test "a name may be a word whose letters carry marks" {
+  // Height in Hindi, width in Thai and Tamil, and a French word with its accent typed separately.
+  name = each("ऊँचाई", "กว้าง", "அகலம்", "dure\u{301}e")
+  plan = axes.plan("({name} c) -> c {name}", [[6]], [(name, 2)])
+  expect plan.output_shape == [3, 2] and plan.sizes[name] == 2
+}
