@@ -63,3 +63,33 @@ test "a name may be a word whose letters carry marks" {
   plan = axes.plan("({name} c) -> c {name}", [[6]], [(name, 2)])
   expect plan.output_shape == [3, 2] and plan.sizes[name] == 2
 }
+
+fn is_name(text: Str) -> Bool {
+  plan = axes.plan("{text} ->", [[2]]) catch _ { return false }
+  plan.sizes.keys() == [text]
+}
+
+// Unicode's rule for identifiers (UAX 31) says what each script needs to write its words. It also
+// has numerals, symbols and punctuation, which a name doesn't.
+fn word_characters() -> List<Char> {
+  ranges = unicode.property_ranges("XID_Continue") else panic("no such property")
+  var found = List<Char>()
+  for range in ranges.chunks(2) {
+    for code in range[0]..=range[1] { found.push(Char.of(u32(code)) else panic("no such code")) }
+  }
+
+  found.filter(c => {
+    unicode.category(c).label[0] is 'L' | 'M' and not unicode.is_default_ignorable(c)
+  })
+}
+
+test "a name may be any visible word of any script" {
+  characters = word_characters()
+  expect characters.size > 100_000
+  for c in characters {
+    expect is_name("a{c}")
+
+    // A mark needs a letter to sit on.
+    expect is_name("{c}a") == unicode.is_letter(c)
+  }
+}
