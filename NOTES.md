@@ -14,7 +14,7 @@
 6. A bad expression or shape gets an error, and never a crash or a number that has wrapped around.
 
 ## Other rules
-- A name is made of letters in any script, the digits 0 to 9 and `_`, and can't start with a digit. Case matters, and `_` is an ordinary name.
+- A name is made of letters in any script, the marks on them, the digits 0 to 9 and `_`, and can't start with a digit or a mark. Case matters, and `_` is an ordinary name.
 - An expression has to spell each name one way. Two spellings that Unicode counts as the same text (NFC) are refused, and so are invisible characters. A given size and `plan.sizes` use the expression's spelling.
 - Parentheses may nest, and `((a b) c)` means `(a b c)`.
 - The arrow is required, and there's one output. An empty pattern is a scalar, so `a ->` sums everything.

@@ -118,7 +118,8 @@ fn read_term(edit scanner: scan.Scanner) -> Term fails Error {
 
   if scanner.eat(")") { fail :syntax(:unopened_group, span_since(scanner, start)) }
 
-  text = scanner.eat_chars_while(is_in_word)
+  starts_with_mark = scanner.peek() is some(first) and is_mark(first)
+  text = if starts_with_mark { "" } else { scanner.eat_chars_while(is_in_word) }
   if text.is_empty() {
     _ = scanner.next()
     fail :syntax(:unexpected_character, span_since(scanner, start))
@@ -131,10 +132,14 @@ fn read_term(edit scanner: scan.Scanner) -> Term fails Error {
   Term { word: :number(number), span }
 }
 
-// An invisible letter would make two axes of what looks like one name.
+// An invisible letter or mark would make two axes of what looks like one name.
 fn is_in_word(c: Char) -> Bool {
-  c is '0'..='9' | '_' or (unicode.is_letter(c) and not unicode.is_default_ignorable(c))
+  c is '0'..='9' | '_'
+    or ((unicode.is_letter(c) or is_mark(c)) and not unicode.is_default_ignorable(c))
 }
+
+// Many scripts write their vowels, tones or accents as marks on the letter before.
+fn is_mark(c: Char) -> Bool { unicode.category(c) is :nonspacing_mark | :spacing_mark }
 
 // A name that's twice in an input would pick out a diagonal, and one that's twice in the output
 // would have to fill the rest of a square with something. No step does either.

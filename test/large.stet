@@ -49,6 +49,11 @@ fn main() {
     false
   })
 
+  timed("a name whose marks are out of order", () => {
+    name = "a{"\u{301}\u{323}".repeat(count)}"
+    axes.plan("{name} -> {name}", [[7]]).output_shape == [7]
+  })
+
   timed("10,000 ordinary plans", () => {
     for batch in 0..10_000 {
       plan = axes.plan("batch (h w) c -> batch c h w", [[batch, 20, 3]], [("h", 4)])
