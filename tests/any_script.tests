@@ -93,3 +93,8 @@ test "a name may be any visible word of any script" {
     expect is_name("{c}a") == unicode.is_letter(c)
   }
 }
+
+test "a fault with no width of its own is still underlined" {
+  expect explained("a \u{200b}b -> a", [[2, 3]]).ends_with("\n  a \u{25cc}\u{200b}b -> a\n    ^")
+  expect explained("a \u{301} -> a", [[2]]).ends_with("\n  a \u{25cc}\u{301} -> a\n    ^")
+}
