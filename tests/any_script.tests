@@ -98,3 +98,27 @@ test "a fault with no width of its own is still underlined" {
   expect explained("a \u{200b}b -> a", [[2, 3]]).ends_with("\n  a \u{25cc}\u{200b}b -> a\n    ^")
   expect explained("a \u{301} -> a", [[2]]).ends_with("\n  a \u{25cc}\u{301} -> a\n    ^")
 }
+
+// The characters that a terminal doesn't simply show in a column or two, and a sample of the rest.
+fn odd_characters() -> List<Char> {
+  characters_where(c => {
+    unicode.char_width(c) == 0
+      or c.is_unsafe_to_print()
+      or unicode.is_default_ignorable(c)
+      or Int(c) % 101 == 0
+  })
+}
+
+test "whatever the character, a fault at it is underlined, and so is one after it" {
+  for c in odd_characters().filter(each => not each.is_space()) {
+    // Either the character is refused, or it's a name that has no size.
+    [_, line, marks] = explained("a -> {c} a", [[2]]).lines() else panic("nothing is underlined")
+    expect marks.find('^') == "  a -> ".size
+    expect marks.size == unicode.display_width(line.trim_suffix(" a"))
+
+    if is_name("a{c}") {
+      report = explained("a{c} -> b", [[2]]).lines()
+      expect report[2] == "^".pad_start(unicode.display_width(report[1]))
+    }
+  }
+}
