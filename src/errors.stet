@@ -87,13 +87,22 @@ pub fn Error.explain(self, expression: Str) -> Text {
 
   // The extra space is for a fault at the very end.
   for (at, c) in unicode.char_indices("{expression} ") {
+    var starts_fault = false
     for span in spans[next..] {
       if span.start > at { break }
+      starts_fault = true
       marked_until = max(marked_until, max(span.end, span.start + 1))
       next += 1
     }
 
     shown = if c.is_space() { ' ' } else if c.is_unsafe_to_print() { '\u{fffd}' } else { c }
+
+    // A fault with no width of its own needs something to be underlined.
+    if starts_fault and unicode.char_width(shown) == 0 {
+      line.add("◌")
+      marks.add("^")
+    }
+
     line.push_char(shown)
     marks.add((if at < marked_until { "^" } else { " " }).repeat(unicode.char_width(shown)))
   }
