@@ -122,3 +122,9 @@ test "whatever the character, a fault at it is underlined, and so is one after i
     }
   }
 }
+
+test "a given name can't clear the screen, add a line or pass for another name" {
+  name = each("\u{1b}a", "\na", "\u{200b}a")
+  expect explained("a -> a", [[2]], [(name, 2)])
+    == "a size was given for \u{fffd}a, which isn't in the expression\n  a -> a"
+}
