@@ -128,3 +128,19 @@ test "a given name can't clear the screen, add a line or pass for another name" 
   expect explained("a -> a", [[2]], [(name, 2)])
     == "a size was given for \u{fffd}a, which isn't in the expression\n  a -> a"
 }
+
+test "no character in an expression or a given name makes an error unsafe or hides in its message" {
+  for c in odd_characters() {
+    for (expression, name) in [("a{c} -> b", "a"), ("a -> a", "b{c}")] {
+      _ = axes.plan(expression, [[2]], [(name, 2)]) catch e {
+        expect "{e}".chars.all(each => not unicode.is_default_ignorable(each))
+        lines = e.explain(expression).split('\n').list()
+        expect lines[0] == "{e}" and lines.size == if e.spans().is_empty() { 2 } else { 3 }
+        expect lines.all(line => line.chars.all(each => not each.is_unsafe_to_print()))
+        continue
+      }
+
+      panic("{expression} was accepted")
+    }
+  }
+}
