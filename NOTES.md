@@ -24,4 +24,5 @@
 - A group with two unknown sizes is refused, even if its size is 1.
 - A given size has to name an axis in the expression. It may repeat what a shape says, and is then checked against it.
 - Every array in a plan, including those partway through, must have sizes and an element count that fit in an Int.
+- An error's message shows a control or invisible character in a given name as �. `explain` does the same for a control character in the expression, and shows a fault that has no width on a ◌.
 - Errors count inputs, axes and bytes from 0.

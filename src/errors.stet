@@ -141,7 +141,7 @@ pub Error is Shown {
       :wrong_rank(wrong) =>
         "input {wrong.input} has the shape {wrong.shape}, which is the wrong number of axes"
       :negative_size(size, source) => "a size can't be negative, but there's {size} in {source}"
-      :unused_size(name) => "a size was given for {name}, which isn't in the expression"
+      :unused_size(name) => "a size was given for {printable(name)}, which isn't in the expression"
       :missing_size(name, _) => "{name} isn't in any input, so its size has to be given"
       :ellipsis_conflict(first, second) =>
         "... is {first.sizes} in input {first.input}, but {second.sizes} in input {second.input}"
@@ -154,6 +154,17 @@ pub Error is Shown {
       :too_large(sizes) => "the sizes {sizes} make more elements than an Int can count"
     }
   }
+}
+
+// A given name hasn't been through the parser, so it may hold anything.
+fn printable(name: Str) -> Text {
+  var shown = ""
+  for c in name.chars {
+    is_hidden = c.is_unsafe_to_print() or unicode.is_default_ignorable(c)
+    shown.push_char(if is_hidden { '\u{fffd}' } else { c })
+  }
+
+  shown
 }
 
 fn BadGroup.heading(self) -> Text { "{@source} has size {@size}" }
