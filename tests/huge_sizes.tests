@@ -2,6 +2,7 @@
 // a step could fail its check.
 
 import random
+import /demo/grid { Grid, carry_out }
 import ./cases { Case, Pattern, is_name, names, random_case }
 
 const extremes: List<Int> = [0, 1, 1, 2, 3, 1 << 16, 1 << 31, 1 << 32, 1 << 62, Int.max_value()]
@@ -24,7 +25,7 @@ fn exact_shape(case: Case, pattern: Pattern) -> List<Int>? {
 }
 
 test "huge sizes get an exact plan, or are refused for a count that really is too large" {
-  var rng = random.new(0), planned = 0, refused = 0
+  var rng = random.new(0), planned = 0, refused = 0, carried_out = 0
   for seed in 0..5_000 {
     var case = random_case(u32(seed))
     case.given = case.used().filter(is_name)
@@ -51,8 +52,15 @@ test "huge sizes get an exact plan, or are refused for a count that really is to
       shape => exact_product(shape) is not none
     )
     if not has_room { planned += 1 }
+
+    // Empty arrays take no memory, so a plan that has no others can be carried out.
+    if (shapes + plan.steps.map(step => step.shape)).all(shape => shape.has(0)) {
+      output = carry_out(plan, shapes.map(shape => Grid { shape, elements: [] }))
+      expect output == Grid { shape: plan.output_shape, elements: [] }
+      if not has_room { carried_out += 1 }
+    }
   }
 
   // Some plans only fit because of a 0, or because an axis is summed early.
-  expect planned > 300 and refused > 300
+  expect planned > 300 and refused > 300 and carried_out > 20
 }
