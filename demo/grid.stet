@@ -71,6 +71,9 @@ fn Grid.at(self, index: [Int]) -> Int { @elements[position_of(@shape, index)] }
 
 // Lists the elements of an array, given the element at each index.
 fn tabulate(shape: [Int], element: fn([Int]) -> Int) -> List<Int> {
+  // The other sizes of an empty array may have a product that's too large for an Int.
+  if shape.has(0) { return [] }
+
   var count = 1
   for size in shape { count *= size }
   List.filled_by(count, position => element(index_at(shape, position)))
