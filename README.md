@@ -59,13 +59,14 @@ Inputs are combined from left to right, with no search for a cheaper order, so p
 These start from the expression as the parser read it. src/meaning.stet says what the notation means, and the claims are on `plan` in axes.stet.
 
 - **A name has one size everywhere.** `plan.sizes` has just the expression's names. With those sizes, and the same sizes for every ellipsis, each input's pattern gives its shape, each given size is met, and the output's pattern gives `plan.output_shape`.
-- **No size is guessed.** Each comes from a place where it was the only unknown, by an exact division, and no other sizes for the names would have fitted. A division is only refused when no size fits or every size does.
+- **No size is guessed.** No other sizes for the names would have fitted. `solve` (src/solver.stet) also claims that each comes from a place where it was the only unknown.
+- **Sizes are only said to disagree when they do.** After a `conflict`, a `group_mismatch` or an `uneven_split`, there are no sizes for the names that would have fitted.
 - **A `conflict` error is true.** Its two uses have the same name and different sizes. Each is a given size, or a size in an input's shape along with the span of a part of that input's pattern that has the name.
 - **No element is lost or invented.** A plan with no `sum`, `matmul` or `repeat` has as many elements in its output as in each input. A plan has none of those steps if every input has just the output's names, all or none of the arrays have an ellipsis, and the only number is 1.
 - Element counts are exact, and never wrap around.
 - No expression or shape makes planning loop forever.
 
-None of that says when a plan is found, or which error a bad call gets.
+None of that says when a plan is found, that the other errors are true, or which error a bad call gets.
 
 **Checked on every call:** each step fits the arrays that it's applied to, every input is used once, and the last step leaves the output's shape. A plan that failed this check would be a bug, and panics. The element count's proof rests on this check.
 

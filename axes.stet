@@ -7,7 +7,9 @@ must only panic explicitly
 
 import ./src/errors
 import ./src/layout
-import ./src/meaning { are_only_sizes, are_right_sizes, is_real, only_rearranges, output_shape_of }
+import ./src/meaning {
+  are_only_sizes, are_right_sizes, is_real, no_sizes_fit, only_rearranges, output_shape_of,
+}
 import ./src/plan_proofs
 import ./src/planner
 import ./src/shapes { product }
@@ -59,6 +61,12 @@ pub fn plan(expression: Str, input_shapes: [List<Int>], given: [(Str, Int)] = []
       and is_real(second, parsed, input_shapes, given)
   }
 
+  // A call is never told that its sizes disagree when there are some that would have fitted.
+  claim if fails :conflict(_, _) | :group_mismatch(_) | :uneven_split(_)
+      and syntax.parse(expression) returns parsed {
+    no_sizes_fit(parsed, input_shapes, given)
+  }
+
   // No size is a guess, since no other would have fitted.
   claim if succeeds and syntax.parse(expression) returns parsed {
     are_only_sizes(result.sizes, parsed, input_shapes, given)
@@ -78,6 +86,7 @@ pub fn plan(expression: Str, input_shapes: [List<Int>], given: [(Str, Int)] = []
   written = syntax.parse(expression)
   laid_out = layout.lay_out(written, input_shapes, given)
   proof plan_proofs.stated_uses_are_real(written, input_shapes, given, laid_out)
+  proof plan_proofs.no_sizes_fit_if_unsolvable(written, input_shapes, given, laid_out)
   solution = solver.solve(laid_out.equations)
   (chosen, output_shape) = planner.choose_steps(laid_out, solution)
   if not is_valid(input_shapes, chosen, output_shape) {

@@ -34,6 +34,10 @@ pub spec fn are_only_sizes(
   }
 }
 
+pub spec fn no_sizes_fit(expression: Expression, shapes: [List<Int>], given: [(Str, Int)]) -> Bool {
+  every sizes: Map<Text, Int> { not are_right_sizes(sizes, expression, shapes, given) }
+}
+
 pub spec fn output_shape_of(
   expression: Expression,
   sizes: Map<Text, Int>,

@@ -8,11 +8,14 @@ import ./layout {
 }
 import ./meaning {
   are_only_sizes, are_right_sizes, covered_sizes, group_size, has_name, is_bare_ellipsis, is_real,
-  is_within, only_rearranges, mentions, output_shape_of, shape_of, word_size,
+  is_within, only_rearranges, mentions, no_sizes_fit, output_shape_of, shape_of, word_size,
 }
 import ./planner { has_same_axes, keeps_every_axis }
 import ./shapes { last_factor_is_forced, product, product_of_join }
-import ./solver { Sizes, are_names_of, is_derived, is_stated, satisfies, settles, solved_shape }
+import ./solver {
+  Guess, Sizes, are_names_of, axis_size, is_derived, is_stated, is_unsolvable, satisfies, settles,
+  solved_shape,
+}
 import ./syntax { Expression, Item, Term }
 
 // All that `lay_out` and `solve` claim.
@@ -288,19 +291,7 @@ pub proof fn no_other_sizes_fit(
       every name, size in sizes { other.get(name) == size }
     }
   } by {
-    prove every equation in layout.equations {
-      product(equation.axes.map(axis => axis_size(axis, other, covered))) == equation.size
-    } by {
-      if equation.source is :input(place) {
-        shape_of_groups(
-          expression.inputs[place.input].items,
-          axis => axis_size(axis, other, covered),
-          other,
-          covered,
-        )
-      }
-    }
-
+    right_sizes_meet_equations(expression, shapes, given, layout, other)
     only_solution(
       solution,
       layout.equations,
@@ -310,11 +301,49 @@ pub proof fn no_other_sizes_fit(
   }
 }
 
-spec fn axis_size(axis: Axis, sizes: Map<Text, Int>, covered: [Int]) -> Int {
-  match axis {
-    :name(name) => sizes.get(name) else 1
-    :number(size, _) => size
-    :ellipsis(index) => covered.get(index) else 1
+pub proof fn no_sizes_fit_if_unsolvable(
+  expression: Expression,
+  shapes: [List<Int>],
+  given: [(Str, Int)],
+  layout: Layout,
+) {
+  require Size.of(covered_sizes(expression.inputs, shapes).size) is not none
+  require has_only_true_equations(layout, expression, shapes, given)
+  claim if is_unsolvable(layout.equations) { no_sizes_fit(expression, shapes, given) }
+
+  covered = covered_sizes(expression.inputs, shapes)
+  prove every sizes: Map<Text, Int> {
+    if are_right_sizes(sizes, expression, shapes, given) { not is_unsolvable(layout.equations) }
+  } by {
+    right_sizes_meet_equations(expression, shapes, given, layout, sizes)
+    prove Guess { named: sizes, covered }.solves(layout.equations)
+  }
+}
+
+proof fn right_sizes_meet_equations(
+  expression: Expression,
+  shapes: [List<Int>],
+  given: [(Str, Int)],
+  layout: Layout,
+  sizes: Map<Text, Int>,
+) {
+  spec covered = covered_sizes(expression.inputs, shapes)
+
+  require Size.of(covered.size) is not none
+  require has_only_true_equations(layout, expression, shapes, given)
+  require are_right_sizes(sizes, expression, shapes, given)
+
+  claim every equation in layout.equations {
+    product(equation.axes.map(axis => axis_size(axis, sizes, covered))) == equation.size
+  } by {
+    if equation.source is :input(place) {
+      shape_of_groups(
+        expression.inputs[place.input].items,
+        axis => axis_size(axis, sizes, covered),
+        sizes,
+        covered,
+      )
+    }
   }
 }
 

@@ -2,6 +2,8 @@
 
 must only panic explicitly
 
+part solver_proofs
+
 import ./errors { BadGroup, Error, Use }
 import ./layout { Axis, Equation }
 import ./shapes { element_count, product, split }
@@ -66,6 +68,11 @@ pub fn solve(equations: [Equation]) -> Sizes fails Error {
       and is_stated(:name(second.name), second, equations)
   }
 
+  // Sizes are only said to disagree when there are none that would do.
+  claim if fails :conflict(_, _) | :group_mismatch(_) | :uneven_split(_) {
+    is_unsolvable(equations)
+  }
+
   // Lone axes go first, so that a conflict between two of them isn't blamed on a group.
   ordered = equations.sorted_by(equation => equation.axes.size > 1)
   sizes = infer(ordered)
@@ -102,6 +109,7 @@ pub fn named_sizes(sizes: Sizes) -> Map<Text, Int> {
 // out.
 fn infer(equations: [Equation]) -> Sizes {
   claim is_derived(result.entry_list(), equations)
+  claim are_forced(result, equations)
   claim every axis, use in result {
     if axis is :name(name) { use.name == name }
   }
@@ -130,6 +138,7 @@ fn infer(equations: [Equation]) -> Sizes {
   // Each equation becomes ready at most once.
   for pass in 0..equations.size {
     invariant is_derived(sizes.entry_list(), equations)
+    invariant are_forced(sizes, equations)
     invariant every axis, use in sizes {
       if axis is :name(name) { use.name == name }
     }
@@ -153,6 +162,7 @@ fn infer(equations: [Equation]) -> Sizes {
     // The division had one answer, so none of the known sizes is 0.
     prove product(known_sizes(equation, sizes)) != 0
     prove settles(equation, axis, use, sizes.entry_list())
+    proof last_size_is_forced(equation, sizes, axis, size)
     sizes[axis] = use
     prove is_derived(sizes.entry_list(), equations)
 
@@ -172,6 +182,7 @@ fn infer(equations: [Equation]) -> Sizes {
 // Fails if the sizes that are known can't meet the equation.
 fn check(equation: Equation, sizes: Sizes) fails Error {
   claim if succeeds and equation.axes.all(axis => sizes.has(axis)) { satisfies(sizes, equation) }
+  claim if fails { contradicts(sizes, equation) }
   claim if fails :conflict(first, second) {
     equation.axes == [:name(second.name)]
       and sizes.get(:name(second.name)) == first
@@ -182,6 +193,13 @@ fn check(equation: Equation, sizes: Sizes) fails Error {
 
   known = known_sizes(equation, sizes)
   unknown = unknown_axes(equation, sizes)
+  proof unknown_axes_make_up_the_rest(equation, sizes)
+  prove every guess: Guess {
+    if unknown is [axis] {
+      guess.size_of(unknown) == axis_size(axis, guess.named, guess.covered)
+    }
+  }
+
   if unknown.size == 1 and split(equation.size, known) is :impossible {
     fail :uneven_split(describe(equation, sizes))
   }
