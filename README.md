@@ -61,7 +61,7 @@ These start from the expression as the parser read it. src/meaning.stet says wha
 - **A name has one size everywhere.** `plan.sizes` has just the expression's names. With those sizes, and the same sizes for every ellipsis, each input's pattern gives its shape, each given size is met, and the output's pattern gives `plan.output_shape`.
 - **No size is guessed.** No other sizes for the names would have fitted. `solve` (src/solver.stet) also claims that each comes from a place where it was the only unknown.
 - **Sizes are only said to disagree when they do.** After a `conflict`, a `group_mismatch` or an `uneven_split`, there are no sizes for the names that would have fitted.
-- **A `conflict` error is true.** Its two uses have the same name and different sizes. Each is a given size, or a size in an input's shape along with the span of a part of that input's pattern that has the name.
+- **A `conflict` error is true.** Its two uses have the same name and different sizes. Each is a given size, or the size of an input's axis that the name stands for on its own, with the span of a part of that input's pattern that has the name.
 - **No element is lost or invented.** A plan with no `sum`, `matmul` or `repeat` has as many elements in its output as in each input. A plan has none of those steps if every input has just the output's names, all or none of the arrays have an ellipsis, and the only number is 1.
 - Element counts are exact, and never wrap around.
 - No expression or shape makes planning loop forever.

@@ -124,9 +124,20 @@ pub spec fn is_real(
     :input(place) => {
       pattern = expression.inputs.get(place.input) else return false
       shape = shapes.get(place.input) else return false
-      shape.get(place.axis) == use.size and any item in pattern.items {
-        item.span == place.span and mentions([item], :name(use.name))
-      }
+      covered = covered_sizes(expression.inputs, shapes)
+      shape.get(place.axis) == use.size
+        and is_whole_axis(use.name, pattern.items, place.axis, covered)
+        and any item in pattern.items {
+          item.span == place.span and mentions([item], :name(use.name))
+        }
     }
+  }
+}
+
+// Whether this axis of the pattern always has the name's size, and not some multiple of it or
+// another name's.
+pub spec fn is_whole_axis(name: Text, items: [Item], axis: Int, covered: [Int]) -> Bool {
+  every sizes: Map<Text, Int> {
+    shape_of(items, sizes, covered).get(axis) == (sizes.get(name) else 1)
   }
 }

@@ -8,7 +8,8 @@ import ./layout {
 }
 import ./meaning {
   are_only_sizes, are_right_sizes, covered_sizes, group_size, has_name, is_bare_ellipsis, is_real,
-  is_within, only_rearranges, mentions, no_sizes_fit, output_shape_of, shape_of, word_size,
+  is_whole_axis, is_within, only_rearranges, mentions, no_sizes_fit, output_shape_of, shape_of,
+  word_size,
 }
 import ./planner { has_same_axes, keeps_every_axis }
 import ./shapes { last_factor_is_forced, product, product_of_join }
@@ -424,5 +425,22 @@ pub proof fn stated_uses_are_real(
   require has_only_true_equations(layout, expression, shapes, given)
   claim every use: Use {
     if is_stated(:name(use.name), use, layout.equations) { is_real(use, expression, shapes, given) }
+  } by {
+    if use.source is :input(place) {
+      covered = covered_sizes(expression.inputs, shapes)
+      lone_name_is_whole_axis(use.name, expression.inputs[place.input].items, place.axis, covered)
+    }
+  }
+}
+
+proof fn lone_name_is_whole_axis(name: Text, items: [Item], at: Int, covered: [Int]) {
+  require Size.of(covered.size) is not none
+  require pattern_groups(items, covered.size).get(at) == [Axis.name(name)]
+  claim is_whole_axis(name, items, at, covered)
+
+  prove every sizes: Map<Text, Int> {
+    shape_of(items, sizes, covered).get(at) == (sizes.get(name) else 1)
+  } by {
+    shape_of_groups(items, axis => axis_size(axis, sizes, covered), sizes, covered)
   }
 }
