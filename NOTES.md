@@ -1,6 +1,10 @@
 # Notes
 
 ## Open questions about the spec
+- **Should the same number in two arrays be one axis?** The spec has no numbers, and each one is its own axis. So `h w 3 -> 3 h w` has a transpose's output shape, but sums the three channels and repeats the total, and `i 3, 3 k -> i k` isn't a matrix product. Neither gets an error. The alternative is to refuse a number other than 1 that's in two arrays, which would also refuse a deliberate `(h 2) -> (h 2)`.
+- **Should names that only look alike be refused?** Latin `a` and Cyrillic `а`, or the micro sign `µ` and Greek `μ`, are different text in Unicode, so they're two axes, and each is summed if the output lacks it. Refusing such pairs would also refuse an expression that means them to differ.
+- **Must a group's sizes be known if it's never split?** Yes, since the spec says that every size is inferred. So `(a b) c -> c (a b)` needs a size for `a` or `b`. The alternative is to leave them out of `plan.sizes`.
+- **Do thousands of inputs with thousands of axes between them matter?** Each step holds its whole shape, so a plan grows with the inputs times the axes. An outer product of 8,000 vectors takes about 6 s, and its steps hold 96 million sizes. There's no limit, so a caller who plans strangers' expressions should bound their length. The alternative is a limit on the number of axes, as NumPy has.
 - **How are several inputs combined?** The spec takes several shapes, and names no step that joins two arrays. They're multiplied, as in einsum, so there are two more steps: `multiply` and `matmul`. A `matmul` counts as a sum.
 - **What's a repeat?** The spec mentions repeats and doesn't define them. An axis that's only in the output is repeated, and its size has to be given or be written as a number. An input is also repeated along the axes that it lacks when it's multiplied with another, as in `i, j -> i j`. So an expression is only sure to have no sum or repeat if every input has just the output's axes.
 - **May one array use a name twice?** No. `i i -> i` would drop elements with no sum, against the spec's last rule, so diagonals and traces are refused.

@@ -37,7 +37,7 @@ A failure is an `axes.Error`, with a case for each kind of fault (src/errors.ste
 | `... c -> c (...)` | An ellipsis stands for the remaining axes, if there are any. |
 | `h w c -> h w` | Sums over the axes that the output lacks. |
 | `h w -> h w c` | Repeats along an axis that no input has. Its size has to be given. |
-| `(h 2) w -> h (w 3)` | A number is an axis with no name, so an input's is summed and the output's is repeated. |
+| `(h 2) w -> h (w 3)` | A number is an axis with no name, so an input's is summed and the output's is repeated, even if they're equal. To move an axis, name it. |
 | `h w -> h 1 w ()` | `1` and `()` add or drop an axis of size 1. |
 | `i j, j k -> i k` | Several inputs are multiplied, as in einsum. |
 
@@ -73,10 +73,11 @@ None of that says when a plan is found, that the other errors are true, or which
 **Only tested:**
 | What | Where |
 |-|-|
-| A plan is found whenever the sizes can be, and its steps put each element in its place | tests/model.tests compares 3,000 random expressions with a direct evaluation |
+| A plan is found whenever the sizes can be found one at a time, and its steps put each element in its place | tests/model.tests compares 3,000 random expressions with a direct evaluation |
 | Parsing, and the errors for a wrong expression, rank or name | src/syntax.tests, and tests/mistakes.tests, which makes one mistake in a random expression |
+| Names in any script work, a name's two spellings are never two axes, and errors are safe to print | tests/any_script.tests, on Unicode's own lists of characters |
 | Sizes that disagree get a true error, and its message, `spans()` and `explain` show each place that it rests on | tests/wrong_sizes.tests, on 5,000 random calls |
 | Planning doesn't panic, and `too_large` is only for a count that doesn't fit | All of those, and tests/huge_sizes.tests |
-| Planning stays fast | test/large.stet, with 100,000 axes |
+| Planning stays fast | test/large.stet, with 100,000 axes in a few inputs, or 100,000 inputs with a few axes in use at once. With many of both, a plan grows with their product |
 
 The random expressions (tests/cases.tests) have up to six inputs, five names and four numbers, with ellipses and nested parentheses.

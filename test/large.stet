@@ -1,5 +1,5 @@
-// Plans expressions far larger than real ones. If any part took quadratic time, this would take
-// minutes and not about a second.
+// Plans expressions far larger than real ones. If any of these took quadratic time, it would
+// take minutes and not about a second.
 
 import axes
 
