@@ -103,14 +103,11 @@ fn add_input(
 
   var groups = List<Group>()
   for item in pattern.items {
-    invariant (old equations).is_prefix_of(equations)
     invariant describe_input(equations[start..], input, groups, pattern, shape, ellipsis_rank)
 
     spec before = groups
     for index, group in groups_of(item, ellipsis_rank) {
       invariant groups == before + item_groups(item, ellipsis_rank)[..index]
-      invariant (old equations).is_prefix_of(equations)
-      invariant describe_input(equations[start..], input, groups, pattern, shape, ellipsis_rank)
 
       place = InputAxis { input, axis: groups.size, span: item.span }
       size = shape.get(place.axis) else panic("the ranks were checked")
@@ -222,8 +219,7 @@ fn check_names(expression: Expression, given: [(Str, Int)]) fails Error {
   for pattern in expression.inputs { sized.add_all(names_in(pattern)) }
 
   in_output = names_in(expression.output)
-  for at, (name, _) in given {
-    invariant every (done, _) in given[..at] { has_name(expression, done) }
+  for (name, _) in given {
     invariant every each in sized {
       has_name(expression, each) and is_sized(each, expression, given)
     }
