@@ -41,6 +41,8 @@ A failure is an `axes.Error`, with a case for each kind of fault (src/errors.ste
 | `h w -> h 1 w ()` | `1` and `()` add or drop an axis of size 1. |
 | `i j, j k -> i k` | Several inputs are multiplied, as in einsum. |
 
+Names that only look alike, such as Latin `a` and Cyrillic `а`, or the micro sign `µ` and Greek `μ`, are two axes. Nothing warns you, and each is summed if the output lacks it.
+
 ## Carrying out a plan
 Put the inputs in a list. Each step replaces `arrays[step.array]` with an array of shape `step.shape`, and at the end `arrays[0]` is the output. demo/grid.stet does this for plain lists of numbers, and demo/main.stet is a program that uses it.
 
