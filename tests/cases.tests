@@ -63,9 +63,14 @@ fn Case.choose_axes(edit self, edit rng: random.Rng, input_count: Int) -> List<L
     arrays.push(chosen)
   }
 
+  var array_with = Map<Int, Int>()
   for _ in 0..rng.below(most_numbers + 1) {
-    size = random_size(edit rng)
+    var size = random_size(edit rng)
     array = rng.below(arrays.size)
+
+    // Two arrays can't share a number other than 1, so take the next that no other array has.
+    while size != 1 and array_with.get(size) is some(other) and other != array { size += 1 }
+    array_with[size] = array
     arrays[array].push(@sizes.size)
     @sizes.push(size)
     @labels.push("{size}")

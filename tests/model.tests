@@ -3,7 +3,7 @@
 
 import random
 import /demo/grid { Grid, carry_out }
-import ./cases { Case, is_name, names, product, random_case }
+import ./cases { Case, Pattern, is_name, names, product, random_case }
 
 // Whether every size can be reached by splitting groups that have only one unknown.
 fn is_solvable(case: Case) -> Bool {
@@ -52,9 +52,20 @@ fn rare_forms(case: Case) -> List<Text> {
   var forms = List<Text>()
   numbers = case.used().filter(axis => case.is_number(axis)).map(axis => case.sizes[axis])
   if numbers.count(size => size == 2) > 1 { forms.push("equal numbers") }
+
+  sums = case.inputs.any(input => has_number_above_one(case, input))
+  repeats = has_number_above_one(case, case.output)
+  if sums and not repeats { forms.push("a summed number") }
+  if repeats and not sums { forms.push("a repeated number") }
+  if sums and repeats { forms.push("a summed number and a repeated one") }
+
   if case.expression.contains("((") { forms.push("nested parentheses") }
   if case.inputs.size > 3 { forms.push("{case.inputs.size} inputs") }
   forms
+}
+
+fn has_number_above_one(case: Case, pattern: Pattern) -> Bool {
+  pattern.terms().any(term => case.is_number(term.axis) and case.sizes[term.axis] > 1)
 }
 
 test "a plan is found just when the sizes can be, and puts each element in its place" {
@@ -92,7 +103,7 @@ test "a plan is found just when the sizes can be, and puts each element in its p
 
   // The cases have to be worth comparing.
   expect planned > 1_000 and kinds.size == 6
-  expect forms.size == 5 and forms.all((_, count) => count >= 20)
+  expect forms.size == 8 and forms.all((_, count) => count >= 20)
 }
 
 test "after one size is changed, any plan still agrees with every input" (seed: u32, size: u8) {
