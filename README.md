@@ -37,7 +37,7 @@ A failure is an `axes.Error`, with a case for each kind of fault (src/errors.ste
 | `... c -> c (...)` | An ellipsis stands for the remaining axes, if there are any. |
 | `h w c -> h w` | Sums over the axes that the output lacks. |
 | `h w -> h w c` | Repeats along an axis that no input has. Its size has to be given. |
-| `(h 2) w -> h (w 3)` | A number is an axis with no name, so an input's is summed and the output's is repeated, even if they're equal. To move an axis, name it. |
+| `(h 2) w -> h (w 3)` | A number is an axis with no name, so an input's is summed and the output's is repeated. Two arrays can't share a number other than 1, so `h w 3 -> 3 h w` gets a `shared_number` error. To move or share an axis, name it. |
 | `h w -> h 1 w ()` | `1` and `()` add or drop an axis of size 1. |
 | `i j, j k -> i k` | Several inputs are multiplied, as in einsum. |
 

@@ -10,6 +10,7 @@ import ./src/layout
 import ./src/meaning {
   are_only_sizes, are_right_sizes, is_real, no_sizes_fit, only_rearranges, output_shape_of,
 }
+import ./src/numbers
 import ./src/plan_proofs
 import ./src/planner
 import ./src/shapes { product }
@@ -84,6 +85,7 @@ pub fn plan(expression: Str, input_shapes: [List<Int>], given: [(Str, Int)] = []
   }
 
   written = syntax.parse(expression)
+  numbers.check_unshared(written)
   laid_out = layout.lay_out(written, input_shapes, given)
   proof plan_proofs.stated_uses_are_real(written, input_shapes, given, laid_out)
   proof plan_proofs.no_sizes_fit_if_unsolvable(written, input_shapes, given, laid_out)

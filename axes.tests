@@ -89,6 +89,14 @@ test "a conflict underlines both uses" {
     """
 }
 
+test "a shared number is underlined as it was written, with advice to use a name" {
+  expect explained("(幅 012) -> 12 幅", [[24]]) == """
+    12 is in two arrays, at bytes 5 and 13: use a name for an axis that arrays share
+      (幅 012) -> 12 幅
+          ^^^     ^^
+    """
+}
+
 test "a bad split underlines the group, and where its sizes came from" {
   expect explained("(h w), h -> w", [[12], [5]]) == """
     axis 0 of input 0 has size 12, which isn't a multiple of 5 (h, from axis 0 of input 1)

@@ -46,6 +46,8 @@ pub type Error =
   | duplicate_axis(Text, Span, Span)
   // These places have the same name in different code points, such as é as one and as two.
   | two_spellings(Text, Span, Span)
+  // These places are in different arrays, and both have this number, which isn't 1.
+  | shared_number(Int, Span, Span)
   | wrong_input_count(WrongInputCount)
   | wrong_rank(WrongRank)
   | negative_size(Int, Source)
@@ -70,6 +72,7 @@ pub fn Error.spans(self) -> List<Span> {
   match self {
     :syntax(_, span) | :missing_size(_, span) => [span]
     :duplicate_axis(_, first, second) | :two_spellings(_, first, second) => [first, second]
+    :shared_number(_, first, second) => [first, second]
     :wrong_rank(wrong) => [wrong.span]
     :negative_size(_, source) => source.spans()
     :ellipsis_conflict(first, second) => [first.span, second.span]
@@ -136,6 +139,9 @@ pub Error is Shown {
         "{name} is used twice in one array, at bytes {first.start} and {second.start}"
       :two_spellings(name, first, second) =>
         "{name} is typed with different code points at bytes {first.start} and {second.start}"
+      :shared_number(number, first, second) =>
+        "{number} is in two arrays, at bytes {first.start} and {second.start}: "
+          + "use a name for an axis that arrays share"
       :wrong_input_count(count) =>
         "expected {count.expected.with_noun("shape", "shapes")}, but got {count.actual}"
       :wrong_rank(wrong) =>
