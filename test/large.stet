@@ -49,6 +49,21 @@ fn main() {
     false
   })
 
+  numbers = List.filled_by(count, at => "{(at + 1) << 32}")
+  timed("a different number in each input", () => {
+    shapes = List.filled_by(count, at => List.filled(1, (at + 1) << 32))
+    axes.plan("{numbers.join(", ")} -> 2", shapes).output_shape == [2]
+  })
+
+  timed("explaining a shared number after many others", () => {
+    expression = "{numbers.join(", ")} -> {"2 ".repeat(count)}{numbers[0]}"
+    _ = axes.plan(expression, []) catch e {
+      return e is :shared_number(_, _, _) and e.explain(expression).ends_with("^")
+    }
+
+    false
+  })
+
   timed("a name whose marks are out of order", () => {
     name = "a{"\u{301}\u{323}".repeat(count)}"
     axes.plan("{name} -> {name}", [[7]]).output_shape == [7]

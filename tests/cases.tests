@@ -28,7 +28,7 @@ pub const ellipsis = -1
 const most_inputs = 6
 const most_numbers = 4
 
-pub fn random_case(seed: u32) -> Case {
+pub fn random_case(seed: u32, may_share_numbers: Bool = false) -> Case {
   var rng = random.new(seed)
   covered = List.filled_by(rng.below(3), at => names.size + at)
   var case = Case {
@@ -38,7 +38,7 @@ pub fn random_case(seed: u32) -> Case {
   }
 
   input_count = 1 + rng.below(if rng.chance(0.75) { 3 } else { most_inputs })
-  arrays = case.choose_axes(edit rng, input_count)
+  arrays = case.choose_axes(edit rng, input_count, may_share_numbers)
   for input, array in arrays[..input_count] {
     if input > 0 { case.expression.add(",") }
     pattern = case.write_pattern(edit rng, array, is_output: false)
@@ -54,7 +54,12 @@ pub fn random_case(seed: u32) -> Case {
 fn random_size(edit rng: random.Rng) -> Int { [0, 1, 1, 2, 2, 2, 2, 2, 3, 3, 3, 3][rng.below(12)] }
 
 // Returns the axes of each input, and then those of the output.
-fn Case.choose_axes(edit self, edit rng: random.Rng, input_count: Int) -> List<List<Int>> {
+fn Case.choose_axes(
+  edit self,
+  edit rng: random.Rng,
+  input_count: Int,
+  may_share_numbers: Bool,
+) -> List<List<Int>> {
   var arrays = List<List<Int>>()
   for array in 0..=input_count {
     var chosen = List.filled_by(names.size, axis => axis).filter(_ => rng.chance(0.55))
@@ -70,7 +75,7 @@ fn Case.choose_axes(edit self, edit rng: random.Rng, input_count: Int) -> List<L
 
     // Two arrays can't share a number other than 1, so take the next that no other array has.
     while size != 1 and array_with.get(size) is some(other) and other != array { size += 1 }
-    array_with[size] = array
+    if not may_share_numbers { array_with[size] = array }
     arrays[array].push(@sizes.size)
     @sizes.push(size)
     @labels.push("{size}")

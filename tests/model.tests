@@ -1,9 +1,10 @@
 // Compares plans with what the notation means, on random expressions. The model here works from the
 // axes that an expression was written from, and calls nothing in the package.
 
+import axes { Span }
 import random
 import /demo/grid { Grid, carry_out }
-import ./cases { Case, Pattern, is_name, names, product, random_case }
+import ./cases { Case, Pattern, is_name, names, product, random_case, underlined }
 
 // Whether every size can be reached by splitting groups that have only one unknown.
 fn is_solvable(case: Case) -> Bool {
@@ -104,6 +105,52 @@ test "a plan is found just when the sizes can be, and puts each element in its p
   // The cases have to be worth comparing.
   expect planned > 1_000 and kinds.size == 6
   expect forms.size == 8 and forms.all((_, count) => count >= 20)
+}
+
+// The leftmost number other than 1 that an earlier array also has, with its leftmost use and then
+// its own place.
+fn shared_number(case: Case) -> (Int, Span, Span)? {
+  arrays = (case.inputs + [case.output]).map(pattern => {
+    pattern.terms().filter(term => case.is_number(term.axis))
+  })
+
+  for at, terms in arrays {
+    for second in terms {
+      number = case.sizes[second.axis]
+      earlier = arrays[..at].flatten().filter(term => case.sizes[term.axis] == number)
+      if number != 1 and earlier is [first, ..] { return (number, first.span, second.span) }
+    }
+  }
+
+  none
+}
+
+test "a number is refused just when two arrays share it, whatever the shapes" {
+  var refused = Map<Int, Int>()
+  for seed in 0..3_000 {
+    drawn = random_case(u32(seed), may_share_numbers: true)
+    case = Case { ..drawn, given: drawn.used().filter(is_name) }
+    (number, first, second) = shared_number(case) else {
+      expect case.plan(case.shapes()).output_shape == case.shape(case.output)
+      continue
+    }
+
+    error = axes.Error.shared_number(number, first, second)
+    for shapes in [case.shapes(), [], case.shapes().map(shape => shape + [-1])] {
+      _ = case.plan(shapes) catch found {
+        expect found == error
+        continue
+      }
+
+      panic("{case.expression} was accepted")
+    }
+
+    expect error.spans() == [first, second]
+    expect error.explain(case.expression) == underlined("{error}", case.expression, [first, second])
+    refused.increment(number)
+  }
+
+  expect refused.size == 3 and refused.all((_, count) => count >= 20)
 }
 
 test "after one size is changed, any plan still agrees with every input" (seed: u32, size: u8) {
