@@ -64,11 +64,13 @@ These start from the expression as the parser read it. src/meaning.stet says wha
 - **No size is guessed.** No other sizes for the names would have fitted. `solve` (src/solver.stet) also claims that each comes from a place where it was the only unknown.
 - **Sizes are only said to disagree when they do.** After a `conflict`, a `group_mismatch` or an `uneven_split`, there are no sizes for the names that would have fitted.
 - **A `conflict` error is true.** Its two uses have the same name and different sizes. Each is a given size, or the size of an input's axis that the name stands for on its own, with the span of a part of that input's pattern that has the name.
+- **Two arrays never share a number in a plan.** An expression gets a `shared_number` error just when a number other than 1 is in two of its arrays, whatever the shapes and the given sizes.
+- **A `shared_number` error is true.** Both of its places hold its number, which isn't 1, and the first is in an earlier array than the second.
 - **No element is lost or invented.** A plan with no `sum`, `matmul` or `repeat` has as many elements in its output as in each input. A plan has none of those steps if every input has just the output's names, all or none of the arrays have an ellipsis, and the only number is 1.
 - Element counts are exact, and never wrap around.
 - No expression or shape makes planning loop forever.
 
-None of that says when a plan is found, that the other errors are true, or which error a bad call gets.
+None of that says when a plan is found, that the other errors are true, or which of those a bad call gets.
 
 **Checked on every call:** each step fits the arrays that it's applied to, every input is used once, and the last step leaves the output's shape. A plan that failed this check would be a bug, and panics. The element count's proof rests on this check.
 
@@ -77,6 +79,7 @@ None of that says when a plan is found, that the other errors are true, or which
 |-|-|
 | A plan is found whenever the sizes can be found one at a time, and its steps put each element in its place | tests/model.tests compares 3,000 random expressions with a direct evaluation |
 | Parsing, and the errors for a wrong expression, rank or name | src/syntax.tests, and tests/mistakes.tests, which makes one mistake in a random expression |
+| A `shared_number` error picks the leftmost pair, and underlines each number as it was written | tests/model.tests, on 3,000 random expressions that may share numbers, and tests/shared_numbers.tests |
 | Names in any script work, a name's two spellings are never two axes, and errors are safe to print | tests/any_script.tests, on Unicode's own lists of characters |
 | Sizes that disagree get a true error, and its message, `spans()` and `explain` show each place that it rests on | tests/wrong_sizes.tests, on 5,000 random calls |
 | Planning doesn't panic, and `too_large` is only for a count that doesn't fit | All of those, and tests/huge_sizes.tests |

@@ -8,7 +8,8 @@ must only panic explicitly
 import ./src/errors
 import ./src/layout
 import ./src/meaning {
-  are_only_sizes, are_right_sizes, is_real, no_sizes_fit, only_rearranges, output_shape_of,
+  are_only_sizes, are_right_sizes, is_in_two_arrays, is_real, no_sizes_fit, only_rearranges,
+  output_shape_of, shares_a_number,
 }
 import ./src/numbers
 import ./src/plan_proofs
@@ -82,6 +83,19 @@ pub fn plan(expression: Str, input_shapes: [List<Int>], given: [(Str, Int)] = []
   claim if succeeds and syntax.parse(expression) returns parsed and only_rearranges(parsed) {
     has_no_sum_or_repeat(result.steps)
       and every shape in input_shapes { product(shape) == product(result.output_shape) }
+  }
+
+  // Two arrays that share a number never get a plan, whatever the shapes and the given sizes, and
+  // no other expression is refused for one.
+  claim if syntax.parse(expression) returns parsed {
+    (fails :shared_number(_, _, _)) == shares_a_number(parsed)
+  }
+
+  // Both places that are shown hold the number, and they're in different arrays.
+  claim if fails :shared_number(number, first, second) {
+    number != 1
+      and syntax.parse(expression) returns parsed
+      and is_in_two_arrays(number, first, second, parsed)
   }
 
   written = syntax.parse(expression)

@@ -1,7 +1,7 @@
 // What an expression says about sizes and shapes, for the claims of `plan`. It's worded from the
 // notation alone, and calls none of the code that it judges.
 
-import ./errors { Use }
+import ./errors { Span, Use }
 import ./shapes { product }
 import ./syntax { Expression, Item, Pattern, Term, Word }
 
@@ -139,5 +139,43 @@ pub spec fn is_real(
 pub spec fn is_whole_axis(name: Text, items: [Item], axis: Int, covered: [Int]) -> Bool {
   every sizes: Map<Text, Int> {
     shape_of(items, sizes, covered).get(axis) == (sizes.get(name) else 1)
+  }
+}
+
+// Whether a number other than 1 is in two inputs, or in an input and the output.
+pub spec fn shares_a_number(expression: Expression) -> Bool {
+  any at, input in expression.inputs {
+    have_same_number(expression.output, input)
+      or any earlier in expression.inputs[..at] { have_same_number(input, earlier) }
+  }
+}
+
+pub spec fn have_same_number(pattern: Pattern, other: Pattern) -> Bool {
+  any item in pattern.items {
+    any term in item.terms {
+      term.word is :number(number) and number != 1 and mentions(other.items, :number(number))
+    }
+  }
+}
+
+// Whether an input has this number at `first`, and a later input or the output has it at `second`.
+pub spec fn is_in_two_arrays(
+  number: Int,
+  first: Span,
+  second: Span,
+  expression: Expression,
+) -> Bool {
+  any at, input in expression.inputs {
+    has_number_at(input, number, first)
+      and (has_number_at(expression.output, number, second)
+        or any later in expression.inputs[at + 1..] { has_number_at(later, number, second) })
+  }
+}
+
+pub spec fn has_number_at(pattern: Pattern, number: Int, span: Span) -> Bool {
+  any item in pattern.items {
+    any term in item.terms {
+      term.word is :number(each) and each == number and term.span == span
+    }
   }
 }
