@@ -65,7 +65,7 @@ These start from the expression as the parser read it. src/meaning.stet says wha
 - **Sizes are only said to disagree when they do.** After a `conflict`, a `group_mismatch` or an `uneven_split`, there are no sizes for the names that would have fitted.
 - **A `conflict` error is true.** Its two uses have the same name and different sizes. Each is a given size, or the size of an input's axis that the name stands for on its own, with the span of a part of that input's pattern that has the name.
 - **Two arrays never share a number in a plan.** An expression gets a `shared_number` error just when a number other than 1 is in two of its arrays, whatever the shapes and the given sizes.
-- **A `shared_number` error is true.** Both of its places hold its number, which isn't 1, and the first is in an earlier array than the second.
+- **A `shared_number` error is true.** The bytes that you wrote at both of its places read as its number, which isn't 1, and the first is in an earlier array than the second. How the parser divides the text into arrays and words is only tested.
 - **No element is lost or invented.** A plan with no `sum`, `matmul` or `repeat` has as many elements in its output as in each input. A plan has none of those steps if every input has just the output's names, all or none of the arrays have an ellipsis, and the only number is 1.
 - Element counts are exact, and never wrap around.
 - No expression or shape makes planning loop forever.

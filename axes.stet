@@ -94,6 +94,8 @@ pub fn plan(expression: Str, input_shapes: [List<Int>], given: [(Str, Int)] = []
   // Both places that are shown hold the number, and they're in different arrays.
   claim if fails :shared_number(number, first, second) {
     number != 1
+      and syntax.is_written_at(number, first, expression)
+      and syntax.is_written_at(number, second, expression)
       and syntax.parse(expression) returns parsed
       and is_in_two_arrays(number, first, second, parsed)
   }

@@ -31,9 +31,34 @@ pub spec fn has_one_ellipsis_at_most(items: [Item]) -> Bool {
   }
 }
 
+// Whether these bytes of the text read as this number.
+pub spec fn is_written_at(number: Int, span: Span, text: Str) -> Bool {
+  span.start <= span.end <= text.size and parsed_int(text.bytes[span.start..span.end]) == number
+}
+
+spec fn are_numbers_written(terms: [Term], text: Str) -> Bool {
+  every term in terms {
+    if term.word is :number(number) { is_written_at(number, term.span, text) }
+  }
+}
+
+spec fn is_read_from(items: [Item], text: Str) -> Bool {
+  every item in items { are_numbers_written(item.terms, text) }
+}
+
+// A Scanner's own type only says that what's left is no longer than its text.
+spec fn is_scanning(scanner: scan.Scanner, text: Str) -> Bool {
+  scanner.text == text and scanner.rest.bytes == text.bytes[text.size - scanner.rest.size..]
+}
+
 pub fn parse(text: Str) -> Expression fails Error {
   claim if succeeds {
     every input in result.inputs { has_one_ellipsis_at_most(input.items) }
+  }
+
+  claim if succeeds {
+    is_read_from(result.output.items, text)
+      and every input in result.inputs { is_read_from(input.items, text) }
   }
 
   claim succeeds or fails :syntax(_, _) | :duplicate_axis(_, _, _) | :two_spellings(_, _, _)
@@ -60,6 +85,9 @@ pub fn parse(text: Str) -> Expression fails Error {
 
 // Reads up to the next comma or arrow, or to the end of the text.
 fn read_pattern(edit scanner: scan.Scanner) -> Pattern fails Error {
+  proved require is_scanning(scanner, scanner.text)
+  claim if succeeds { is_scanning(scanner, old scanner.text) }
+  claim if succeeds { is_read_from(result.items, scanner.text) }
   claim scanner.remaining() <= old scanner.remaining()
   claim if succeeds { has_one_ellipsis_at_most(result.items) }
 
@@ -79,6 +107,9 @@ fn read_pattern(edit scanner: scan.Scanner) -> Pattern fails Error {
 
 // Parentheses inside a group are dropped, since ((a b) c) orders its elements just as (a b c) does.
 fn read_item(edit scanner: scan.Scanner) -> Item fails Error {
+  proved require is_scanning(scanner, scanner.text)
+  claim if succeeds { is_scanning(scanner, old scanner.text) }
+  claim if succeeds { are_numbers_written(result.terms, scanner.text) }
   claim scanner.remaining() <= old scanner.remaining()
   claim if succeeds { scanner.remaining() < old scanner.remaining() }
 
@@ -108,6 +139,9 @@ fn read_item(edit scanner: scan.Scanner) -> Item fails Error {
 }
 
 fn read_term(edit scanner: scan.Scanner) -> Term fails Error {
+  proved require is_scanning(scanner, scanner.text)
+  claim if succeeds { is_scanning(scanner, old scanner.text) }
+  claim if succeeds { are_numbers_written([result], scanner.text) }
   claim scanner.remaining() <= old scanner.remaining()
   claim if succeeds { scanner.remaining() < old scanner.remaining() }
 
