@@ -56,8 +56,10 @@ pub proof fn sizes_are_right(
     solved_shape_is_written(input.items, solution, sizes, covered)
   }
 
-  // The output's shape follows from its groups, as each input's did.
+  // The output's numbers have their sizes too.
   numbers_are_solved(expression.output.items, layout.equations, solution)
+
+  // So its shape follows from its groups, as each input's did.
   solved_shape_is_written(expression.output.items, solution, sizes, covered)
 
   prove every (name, size) in given { sizes.get(name) == size } by {
