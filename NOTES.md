@@ -12,6 +12,9 @@ None.
 6. A bad expression or shape gets an error, and never a crash or a number that has wrapped around.
 7. I never get a plan for an expression in which two arrays have the same number, other than 1.
 8. When I'm told that two arrays share a number, both places that I'm shown hold that number, and are in different arrays.
+9. The cost and the peak that I'm told are those of the steps that I get.
+10. No array in my plan has more elements than my limit.
+11. Asking for the cheapest order never costs me more than left to right would under the same limit, and never loses me a plan.
 
 ## Other rules
 - A name is made of letters in any script, the marks on them, the digits 0 to 9 and `_`, and can't start with a digit or a mark. Case matters, and `_` is an ordinary name.
@@ -33,6 +36,10 @@ None.
 - Every size in a group has to be known, even if the group is never split. So `(a b) c -> c (a b)` needs a size for `a` or `b`.
 - A given size has to name an axis in the expression. It may repeat what a shape says, and is then checked against it.
 - There's no limit on the number of inputs or axes. A plan grows with the inputs times the axes, so a caller who plans strangers' expressions should bound their length.
-- Every array in a plan, including those partway through, must have sizes and an element count that fit in an Int.
+- Every array in a plan, including those partway through, must have sizes and an element count that fit in an Int. A `matmul` packs its rows, its columns and its summed axes into one size each, so those have to fit even if its arrays are empty.
+- In any order, an axis is summed as soon as no other remaining array has it and the output lacks it, and the output's own axes are repeated last.
+- If left to right ties with the cheapest order on both cost and peak, its steps are the ones returned. The same call always gets the same plan.
+- A peak may equal the limit. A limit of 0 or less is an ordinary limit.
+- Every other error comes before the one for a limit. A call for the cheapest order is only too large if every order that's tried is, and it then gets left to right's error.
 - An error's message shows a control or invisible character in a given name as �. `explain` does the same for a control character in the expression, and shows a fault that has no width on a ◌.
 - Errors count inputs, axes and bytes from 0.
