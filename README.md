@@ -55,6 +55,10 @@ Put the inputs in a list. Each step replaces `arrays[step.array]` with an array 
 | `:multiply(other)` | `a * arrays[other]` |
 | `:matmul(other)` | `a @ arrays[other]` |
 
+## Cost, peak and order
+- `plan.cost` is the number of multiplications, as an i128. A `multiply` counts its result's elements, and a `matmul` counts those times the size that it sums over.
+- `plan.peak` is the most elements in any one array, whether it's an input or a step's result.
+
 Inputs are combined from left to right, with no search for a cheaper order, so put those that share axes next to each other.
 
 ## What's proved

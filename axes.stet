@@ -6,6 +6,7 @@ pub module
 must only panic explicitly
 
 import ./src/errors
+import ./src/figures
 import ./src/layout
 import ./src/meaning {
   are_only_sizes, are_right_sizes, is_in_two_arrays, is_real, no_sizes_fit, only_rearranges,
@@ -39,6 +40,10 @@ pub type Plan {
   pub readonly steps: List<Step>,
   // The size of every named axis.
   pub readonly sizes: Map<Text, Int>,
+  // How many multiplications the steps take.
+  pub readonly cost: i128,
+  // The most elements in any one array, whether it's an input or a step's result.
+  pub readonly peak: Int,
 }
 
 // Plans an expression for inputs of these shapes. `given` has the sizes that the shapes can't tell,
@@ -115,5 +120,13 @@ pub fn plan(expression: Str, input_shapes: [List<Int>], given: [(Str, Int)] = []
   proof plan_proofs.sizes_are_right(written, input_shapes, given, laid_out, solution, sizes)
   proof plan_proofs.no_other_sizes_fit(written, input_shapes, given, laid_out, solution, sizes)
   proof plan_proofs.rearranging_keeps_every_axis(written, input_shapes, laid_out)
-  Plan { input_shapes, output_shape, steps: chosen, sizes }
+  measured = figures.measure(input_shapes, chosen)
+  Plan {
+    input_shapes,
+    output_shape,
+    steps: chosen,
+    sizes,
+    cost: measured.cost,
+    peak: measured.peak,
+  }
 }
