@@ -59,6 +59,8 @@ Put the inputs in a list. Each step replaces `arrays[step.array]` with an array 
 - `plan.cost` is the number of multiplications, as an i128. A `multiply` counts its result's elements, and a `matmul` counts those times the size that it sums over.
 - `plan.peak` is the most elements in any one array, whether it's an input or a step's result.
 
+To bound the peak, pass a limit, as in `axes.plan(expression, shapes, limit: 1_000_000)`. If that's all that prevents a plan, you get an `over_limit` error, with your `limit` and the smallest one that's `needed`.
+
 Inputs are combined from left to right, with no search for a cheaper order, so put those that share axes next to each other.
 
 ## What's proved

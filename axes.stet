@@ -27,6 +27,7 @@ pub type Error = errors.Error
 pub type BadGroup = errors.BadGroup
 pub type EllipsisUse = errors.EllipsisUse
 pub type InputAxis = errors.InputAxis
+pub type OverLimit = errors.OverLimit
 pub type Source = errors.Source
 pub type Span = errors.Span
 pub type SyntaxProblem = errors.SyntaxProblem
@@ -47,9 +48,14 @@ pub type Plan {
 }
 
 // Plans an expression for inputs of these shapes. `given` has the sizes that the shapes can't tell,
-// as in `plan("(h w) c -> c h w", [[12, 3]], [("h", 4)])`.
-pub fn plan(expression: Str, input_shapes: [List<Int>], given: [(Str, Int)] = []) -> Plan
-    fails Error {
+// as in `plan("(h w) c -> c h w", [[12, 3]], [("h", 4)])`. No array in the plan, not even an input,
+// has more elements than `limit`.
+pub fn plan(
+  expression: Str,
+  input_shapes: [List<Int>],
+  given: [(Str, Int)] = [],
+  limit: Int? = none,
+) -> Plan fails Error {
   claim terminates
   claim if succeeds { result.input_shapes == input_shapes }
   claim if succeeds { is_valid(input_shapes, result.steps, result.output_shape) }
@@ -121,6 +127,10 @@ pub fn plan(expression: Str, input_shapes: [List<Int>], given: [(Str, Int)] = []
   proof plan_proofs.no_other_sizes_fit(written, input_shapes, given, laid_out, solution, sizes)
   proof plan_proofs.rearranging_keeps_every_axis(written, input_shapes, laid_out)
   measured = figures.measure(input_shapes, chosen)
+  if limit is some(most) and measured.peak > most {
+    fail :over_limit(OverLimit { limit: most, needed: measured.peak })
+  }
+
   Plan {
     input_shapes,
     output_shape,

@@ -113,6 +113,13 @@ test "a group that doesn't multiply out underlines the other uses of its axes" {
     """
 }
 
+test "a limit's error gives both figures, and underlines nothing" {
+  error = Error.over_limit(OverLimit { limit: 5, needed: 6 })
+  expect error.spans() == []
+  expect error.explain("a -> a")
+    == "the limit on an array's elements is 5, but a plan needs 6\n  a -> a"
+}
+
 test "a negative size underlines its axis" {
   expect explained("a b -> a", [[2, -1]]).ends_with("\n  a b -> a\n    ^")
 }

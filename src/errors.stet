@@ -40,6 +40,9 @@ pub data EllipsisUse { input: Size, sizes: List<Int>, span: Span }
 pub data WrongInputCount { expected: Size, actual: Size }
 pub data WrongRank { input: Size, shape: List<Int>, span: Span }
 
+// The caller's limit on the elements in one array, and one with which the call would get a plan.
+pub data OverLimit { limit: Int, needed: Int }
+
 pub type Error =
   | syntax(SyntaxProblem, Span)
   // One array has this name, or the ellipsis, in both of these places.
@@ -66,6 +69,8 @@ pub type Error =
   | ambiguous_split(BadGroup)
   // An array or one of its axes would have these sizes, and their product doesn't fit in an Int.
   | too_large(List<Int>)
+  // The caller's limit is all that prevents a plan.
+  | over_limit(OverLimit)
 
 // The parts of the expression that are at fault. A given size isn't written there, so it has none.
 pub fn Error.spans(self) -> List<Span> {
@@ -79,7 +84,7 @@ pub fn Error.spans(self) -> List<Span> {
     :conflict(first, second) => first.source.spans() + second.source.spans()
     :group_mismatch(group) | :uneven_split(group) | :ambiguous_split(group) =>
       group.source.spans() + group.known.flat_map(use => use.source.spans())
-    :wrong_input_count(_) | :unused_size(_) | :too_large(_) => []
+    :wrong_input_count(_) | :unused_size(_) | :too_large(_) | :over_limit(_) => []
   }
 }
 
@@ -158,6 +163,8 @@ pub Error is Shown {
       :ambiguous_split(group) =>
         "{group.heading()}, which isn't enough to find {group.unknown.join(" and ")}"
       :too_large(sizes) => "the sizes {sizes} make more elements than an Int can count"
+      :over_limit(over) =>
+        "the limit on an array's elements is {over.limit}, but a plan needs {over.needed}"
     }
   }
 }

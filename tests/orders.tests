@@ -1,6 +1,6 @@
 // Checks the cost and the peak of some known plans, in each order and under limits.
 
-import axes { Plan }
+import axes { OverLimit, Plan }
 
 fn figures(plan: Plan) -> (i128, Int) { (plan.cost, plan.peak) }
 
@@ -21,4 +21,33 @@ test "a cost is exact when it's too large for an Int" {
   side = 2_097_152
   expect "{axes.plan("i j, j k -> i k", [[side, side], [side, side]]).cost}"
     == "9223372036854775808"
+}
+
+// The cheapest order of these inputs isn't the one with the least peak, and neither is left to
+// right.
+const triangle = "e a, b c e, a c d -> b d e"
+const triangle_shapes: List<List<Int>> = [[10, 3], [2, 10, 10], [3, 10, 5]]
+
+test "a peak may equal the limit, and a limit alone never changes the order" {
+  expect figures(axes.plan(triangle, triangle_shapes, limit: 600)) == (3_600, 600)
+  expect axes.plan(triangle, triangle_shapes, limit: 599) fails :over_limit(OverLimit {
+    limit: 599,
+    needed: 600,
+  })
+}
+
+test "zero and negative limits have no special meaning" {
+  expect axes.plan("h w -> h w c", [[2, 3]], [("c", 4)], limit: 0) fails :over_limit(OverLimit {
+    limit: 0,
+    needed: 24,
+  })
+
+  expect axes.plan("a -> a", [[0]], limit: 0).peak == 0
+  expect axes.plan("a -> a", [[0]], limit: -1) fails :over_limit(OverLimit { limit: -1, needed: 0 })
+}
+
+test "every other error comes before the limit's" {
+  huge = 1 << 32
+  expect axes.plan("h w -> h w c", [[2, 3]], limit: 0) fails :missing_size("c", _)
+  expect axes.plan("i, j, i, j ->", [[huge], [huge], [huge], [huge]], limit: 5) fails :too_large(_)
 }
