@@ -5,7 +5,8 @@ must only panic explicitly
 import ./shapes { element_count, is_shape, product, product_ignores_order }
 
 // Replaces `arrays[array]` with the result of an action on it, which has this shape. The arrays
-// start as the inputs, and after the last step `arrays[0]` is the output.
+// start as the inputs, and after the last step `arrays[0]` is the output. An array that's been
+// multiplied into another is never used again.
 pub data Step { array: Size, action: Action, shape: List<Int> }
 
 pub type Action =
@@ -49,8 +50,8 @@ pub spec fn has_no_sum_or_repeat(steps: [Step]) -> Bool {
   every step in steps { step.action is not :sum(_) | :matmul(_) | :repeat }
 }
 
-// Whether each step fits its arrays, every input is multiplied into array 0 exactly once, and that
-// array ends with the output's shape.
+// Whether each step fits its arrays, every array but 0 is multiplied into another and then never
+// used again, and array 0 ends with the output's shape.
 pub fn is_valid(inputs: [List<Int>], steps: [Step], output: [Int]) -> Bool {
   claim if result and steps.all(step => not step.action.sums_or_repeats()) {
     every input in inputs { product(input) == product(output) }
@@ -58,24 +59,21 @@ pub fn is_valid(inputs: [List<Int>], steps: [Step], output: [Int]) -> Bool {
 
   if inputs.is_empty() or inputs.any(input => element_count(input) is none) { return false }
 
-  // The arrays from 1 up to `next` have been used up.
-  var shapes = copy inputs, next = 1
-  for at, step in steps {
-    invariant if steps[..at].all(done => not done.action.sums_or_repeats()) {
-      (every i in 0..inputs.size { product(shapes[i]) == product(inputs[i]) })
-        and every i in 0..next { product(inputs[i]) == product(inputs[0]) }
+  var shapes = copy inputs, is_used_up = List.filled(inputs.size, false)
+  for step in steps {
+    if step.array >= shapes.size or is_used_up[step.array] or not fits(step, shapes) {
+      return false
     }
 
-    if step.array >= shapes.size or 0 < step.array < next or not fits(step, shapes) { return false }
     if step.action is :multiply(other) | :matmul(other) {
-      if step.array != 0 or other != next { return false }
-      next += 1
+      if other == step.array or is_used_up[other] { return false }
+      is_used_up[other] = true
     }
 
     shapes[step.array] = step.shape
   }
 
-  next == shapes.size and shapes[0] == output
+  shapes[0] == output and every array, is_gone in is_used_up { is_gone == (array != 0) }
 }
 
 // Whether a step can be applied to arrays of these shapes, and gives the shape that it says.

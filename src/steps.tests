@@ -52,3 +52,14 @@ test "each input is multiplied in exactly once, and then left alone" {
   expect not is_valid([[2], [2]], [on(1, :multiply(1), [2])], [2])
   expect not is_valid([[2]], [multiply], [2])
 }
+
+test "any array may be multiplied into any other, so long as array 0 is the one that's left" {
+  inputs: List<List<Int>> = [[2], [2], [2]]
+  expect is_valid(inputs, [on(1, :multiply(2), [2]), on(0, :multiply(1), [2])], [2])
+  expect is_valid(inputs, [on(2, :multiply(1), [2]), on(0, :multiply(2), [2])], [2])
+  expect is_valid(inputs, [on(0, :multiply(2), [2]), on(0, :multiply(1), [2])], [2])
+  expect not is_valid(inputs, [on(1, :multiply(2), [2])], [2])
+  expect not is_valid(inputs, [on(0, :multiply(1), [2]), on(1, :multiply(2), [2])], [2])
+  expect not is_valid(inputs, [on(1, :multiply(2), [2]), on(2, :multiply(1), [2])], [2])
+  expect not is_valid(inputs, [on(1, :multiply(2), [2]), on(1, :multiply(0), [2])], [2])
+}
