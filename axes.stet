@@ -117,7 +117,8 @@ pub fn plan(
   proof plan_proofs.stated_uses_are_real(written, input_shapes, given, laid_out)
   proof plan_proofs.no_sizes_fit_if_unsolvable(written, input_shapes, given, laid_out)
   solution = solver.solve(laid_out.equations)
-  (chosen, output_shape) = planner.choose_steps(laid_out, solution)
+  merges = planner.left_to_right(input_shapes.size)
+  (chosen, output_shape) = planner.choose_steps(laid_out, solution, merges)
   if not is_valid(input_shapes, chosen, output_shape) {
     panic("the plan's steps don't fit together")
   }

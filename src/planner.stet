@@ -12,7 +12,19 @@ import ./steps { Action, Step, has_no_sum_or_repeat }
 // them, so it's only reshaped when a step needs that.
 type Operand { array: Size, axes: List<Axis>, shape: List<Int> }
 
-type Planner { sizes: read Sizes, steps: List<Step> = [] }
+// Multiplies one remaining array into another.
+pub data Merge { into: Size, from: Size }
+
+type Planner {
+  inputs: [List<Group>],
+  sizes: read Sizes,
+  // How many of the remaining arrays have each axis that the output lacks. An axis is summed as
+  // early as it can be, which is when that's down to one.
+  holders: Map<Axis, Int>,
+  // The remaining arrays that others have been multiplied into.
+  products: Map<Size, Operand> = Map(),
+  steps: List<Step> = [],
+}
 
 // Whether every input has just the axes that the output has.
 pub spec fn keeps_every_axis(layout: Layout) -> Bool {
@@ -25,50 +37,71 @@ pub spec fn has_same_axes(a: [Axis], b: [Axis]) -> Bool {
   (every axis in a { b.has(axis) }) and every axis in b { a.has(axis) }
 }
 
-// Returns the steps and the output's shape.
-pub fn choose_steps(layout: Layout, sizes: Sizes) -> (List<Step>, List<Int>) fails Error {
+pub fn left_to_right(input_count: Size) -> List<Merge> {
+  var merges = List<Merge>()
+  for from in 1..input_count { merges.push(Merge { into: 0, from }) }
+  merges
+}
+
+// Returns the steps and the output's shape. The merges have to leave only array 0.
+pub fn choose_steps(layout: Layout, sizes: Sizes, merges: [Merge]) -> (List<Step>, List<Int>)
+    fails Error {
   claim if succeeds { result.1 == solved_shape(layout.output, sizes) }
   claim if succeeds and keeps_every_axis(layout) { has_no_sum_or_repeat(result.0) }
   claim succeeds or fails :too_large(_)
 
-  var planner = Planner { sizes }
-  output_shape = planner.shape_of(layout.output)
   output_axes = layout.output.flatten()
+  holders = count_holders(layout.inputs, output_axes)
+  var planner = Planner { inputs: layout.inputs, sizes, holders }
+  output_shape = planner.shape_of(layout.output)
 
-  // An axis is summed as early as it can be, which is after the last input that has it.
-  var last_use = Map<Axis, Size>()
-  for input, groups in layout.inputs {
-    for axis in groups.flatten() { last_use[axis] = input }
+  for merge in merges {
+    var left = planner.take_operand(merge.into)
+    right = planner.take_operand(merge.from)
+    finished = planner.merge_holders(left.axes, right.axes)
+    planner.combine(edit left, right, finished)
+    planner.products[merge.into] = left
   }
 
-  for at, axis in output_axes {
-    invariant every done in output_axes[..at] { last_use.get(done) == layout.inputs.size }
-
-    last_use[axis] = layout.inputs.size
-  }
-
-  var product: Operand? = none
-  for input, groups in layout.inputs {
-    invariant if keeps_every_axis(layout) {
-      has_no_sum_or_repeat(planner.steps)
-        and if product is some(left) { has_same_axes(left.axes, output_axes) }
-    }
-
-    var operand = Operand { array: input, axes: groups.flatten(), shape: planner.shape_of(groups) }
-    finished = Set.of(operand.axes.filter(axis => last_use.get(axis) == input))
-    if edit product is some(left) {
-      planner.sum(edit operand, finished.difference(Set.of(left.axes)))
-      planner.combine(edit left, operand, finished)
-    } else {
-      planner.sum(edit operand, finished)
-      product = operand
-    }
-  }
-
-  var output = product else panic("an expression has at least one input")
+  var output = planner.take_operand(0)
   planner.expand(edit output, output_axes)
   planner.reshape(edit output, output_shape)
   (take planner.steps, output_shape)
+}
+
+fn count_holders(inputs: [List<Group>], output_axes: [Axis]) -> Map<Axis, Int> {
+  var holders = Map<Axis, Int>()
+  for groups in inputs {
+    for group in groups {
+      for axis in group { holders.increment(axis) }
+    }
+  }
+
+  for axis in output_axes { _ = holders.swap_remove(axis) }
+  holders
+}
+
+// Returns a remaining array. If it's still an input, the axes that only it has are summed first.
+fn Planner.take_operand(edit self, array: Size) -> Operand fails Error {
+  if @products.swap_remove(array) is some(product) { return product }
+
+  groups = @inputs.get(array) else panic("an order only names the inputs")
+  var operand = Operand { array, axes: groups.flatten(), shape: @shape_of(groups) }
+  @sum(edit operand, Set.of(operand.axes.filter(axis => @holders.get(axis) == 1)))
+  operand
+}
+
+// Counts two arrays as one from now on, and returns the axes that nothing but those two has.
+fn Planner.merge_holders(edit self, left: [Axis], right: [Axis]) -> Set<Axis> {
+  in_left = Set.of(left)
+  var finished = Set<Axis>()
+  for axis in right {
+    if not in_left.has(axis) { continue }
+    edit holders = @holders.get(axis) else continue
+    if holders > 2 { holders -= 1 } else { finished.add(axis) }
+  }
+
+  finished
 }
 
 fn Planner.sum(edit self, edit operand: Operand, summed: Set<Axis>) fails Error {
