@@ -1,7 +1,7 @@
 # Notes
 
 ## Open questions about the spec
-None.
+- Should a plain call accept an empty batch of huge matrices? `z i j, z j -> z i` on [0, 2^32, 2^32] and [0, 2^32] has always been `too_large`, because one matrix wouldn't fit in an Int, though every array does. A plain call has to keep its errors, and an order whose arrays fit has to be allowed, so for now only a call for the cheapest order gets a plan. If both should, `Bound` in src/planner.stet can go.
 
 ## Rules that must always hold
 1. An axis name has one size everywhere, and a conflict shows me both uses.

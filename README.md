@@ -44,7 +44,7 @@ A failure is an `axes.Error`, with a case for each kind of fault (src/errors.ste
 Names that only look alike, such as Latin `a` and Cyrillic `а`, or the micro sign `µ` and Greek `μ`, are two axes. Nothing warns you, and each is summed if the output lacks it.
 
 ## Carrying out a plan
-Put the inputs in a list. Each step replaces `arrays[step.array]` with an array of shape `step.shape`, and at the end `arrays[0]` is the output. demo/grid.stet does this for plain lists of numbers, and demo/main.stet is a program that uses it.
+Put the inputs in a list. Each step replaces `arrays[step.array]` with an array of shape `step.shape`, and at the end `arrays[0]` is the output. Any array may be multiplied into any other, and is never used after that. demo/grid.stet does this for plain lists of numbers, and demo/main.stet is a program that uses it.
 
 | `step.action` | In NumPy's terms |
 |-|-|
@@ -59,9 +59,10 @@ Put the inputs in a list. Each step replaces `arrays[step.array]` with an array 
 - `plan.cost` is the number of multiplications, as an i128. A `multiply` counts its result's elements, and a `matmul` counts those times the size that it sums over.
 - `plan.peak` is the most elements in any one array, whether it's an input or a step's result.
 
-To bound the peak, pass a limit, as in `axes.plan(expression, shapes, limit: 1_000_000)`. If that's all that prevents a plan, you get an `over_limit` error, with your `limit` and the smallest one that's `needed`.
+Inputs are combined from left to right unless you pass `order: :cheapest`, which can save a great deal. At size 2,000, `i j, j k, k -> i` then costs 8 million and not 8 billion. Sizes, the output's shape and its elements are the same in every order, but floating-point results may round differently.
+- With up to ten inputs, you get the least cost of any order whose arrays fit in an Int and in your limit, and of those the least peak.
 
-Inputs are combined from left to right, with no search for a cheaper order, so put those that share axes next to each other.
+To bound the peak in either order, pass a limit, as in `axes.plan(expression, shapes, limit: 1_000_000)`. If that's all that prevents a plan, you get an `over_limit` error, with your `limit` and the smallest one that's `needed`.
 
 ## What's proved
 These start from the expression as the parser read it. src/meaning.stet says what the notation means, and the claims are on `plan` in axes.stet.

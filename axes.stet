@@ -6,15 +6,14 @@ pub module
 must only panic explicitly
 
 import ./src/errors
-import ./src/figures
 import ./src/layout
 import ./src/meaning {
   are_only_sizes, are_right_sizes, is_in_two_arrays, is_real, no_sizes_fit, only_rearranges,
   output_shape_of, shares_a_number,
 }
 import ./src/numbers
+import ./src/orders
 import ./src/plan_proofs
-import ./src/planner
 import ./src/shapes { product }
 import ./src/solver
 import ./src/steps { has_no_sum_or_repeat, is_valid }
@@ -22,6 +21,7 @@ import ./src/syntax
 
 pub type Step = steps.Step
 pub type Action = steps.Action
+pub type Order = orders.Order
 
 pub type Error = errors.Error
 pub type BadGroup = errors.BadGroup
@@ -49,12 +49,14 @@ pub type Plan {
 
 // Plans an expression for inputs of these shapes. `given` has the sizes that the shapes can't tell,
 // as in `plan("(h w) c -> c h w", [[12, 3]], [("h", 4)])`. No array in the plan, not even an input,
-// has more elements than `limit`.
+// has more elements than `limit`. With `order: :cheapest`, up to ten inputs are combined in the
+// order that costs least within that limit, and more get a quick search.
 pub fn plan(
   expression: Str,
   input_shapes: [List<Int>],
   given: [(Str, Int)] = [],
   limit: Int? = none,
+  order: Order = :left_to_right,
 ) -> Plan fails Error {
   claim terminates
   claim if succeeds { result.input_shapes == input_shapes }
@@ -117,27 +119,18 @@ pub fn plan(
   proof plan_proofs.stated_uses_are_real(written, input_shapes, given, laid_out)
   proof plan_proofs.no_sizes_fit_if_unsolvable(written, input_shapes, given, laid_out)
   solution = solver.solve(laid_out.equations)
-  merges = planner.left_to_right(input_shapes.size)
-  (chosen, output_shape) = planner.choose_steps(laid_out, solution, merges)
-  if not is_valid(input_shapes, chosen, output_shape) {
-    panic("the plan's steps don't fit together")
-  }
+  chosen = orders.Problem { input_shapes, layout: laid_out, sizes: solution }.choose(order, limit)
 
   sizes = solver.named_sizes(solution)
   proof plan_proofs.sizes_are_right(written, input_shapes, given, laid_out, solution, sizes)
   proof plan_proofs.no_other_sizes_fit(written, input_shapes, given, laid_out, solution, sizes)
   proof plan_proofs.rearranging_keeps_every_axis(written, input_shapes, laid_out)
-  measured = figures.measure(input_shapes, chosen)
-  if limit is some(most) and measured.peak > most {
-    fail :over_limit(OverLimit { limit: most, needed: measured.peak })
-  }
-
   Plan {
     input_shapes,
-    output_shape,
-    steps: chosen,
+    output_shape: chosen.output_shape,
+    steps: chosen.steps,
     sizes,
-    cost: measured.cost,
-    peak: measured.peak,
+    cost: chosen.figures.cost,
+    peak: chosen.figures.peak,
   }
 }

@@ -8,6 +8,13 @@ import ./steps { Step }
 // The number of multiplications, and the most elements in any one array.
 pub data Figures { cost: i128, peak: Int }
 
+// Within the limit, the lower cost wins, and then the lower peak. Over it the lower peak wins,
+// since that's the limit that the caller will be told is needed.
+pub fn Figures.is_better_than(self, other: Figures, limit: Int?) -> Bool {
+  if limit is some(most) and max(@peak, other.peak) > most { return @peak < other.peak }
+  @cost < other.cost or (@cost == other.cost and @peak < other.peak)
+}
+
 // The steps have to be valid for these inputs.
 pub fn measure(inputs: [List<Int>], steps: [Step]) -> Figures {
   Figures { cost: total_cost(inputs, steps), peak: largest_count(inputs, steps) }

@@ -5,7 +5,7 @@ must only panic explicitly
 import ./errors { Error }
 import ./layout { Axis, Group, Layout }
 import ./shapes { element_count }
-import ./solver { Sizes, solved_shape }
+import ./solver { Sizes, size_of, solved_shape }
 import ./steps { Action, Step, has_no_sum_or_repeat }
 
 // An array partway through the plan. Its elements are ordered by `axes`, however `shape` groups
@@ -15,9 +15,14 @@ type Operand { array: Size, axes: List<Axis>, shape: List<Int> }
 // Multiplies one remaining array into another.
 pub data Merge { into: Size, from: Size }
 
+// What has to have an element count that fits in an Int. The two only differ for a matmul of an
+// empty batch of matrices.
+pub type Bound = arrays | arrays_and_matrices
+
 type Planner {
   inputs: [List<Group>],
   sizes: read Sizes,
+  bound: Bound,
   // How many of the remaining arrays have each axis that the output lacks. An axis is summed as
   // early as it can be, which is when that's down to one.
   holders: Map<Axis, Int>,
@@ -37,6 +42,9 @@ pub spec fn has_same_axes(a: [Axis], b: [Axis]) -> Bool {
   (every axis in a { b.has(axis) }) and every axis in b { a.has(axis) }
 }
 
+// The product takes the earlier array's place, so that the last one is array 0.
+pub fn Merge.of(a: Size, b: Size) -> Merge { Merge { into: min(a, b), from: max(a, b) } }
+
 pub fn left_to_right(input_count: Size) -> List<Merge> {
   var merges = List<Merge>()
   for from in 1..input_count { merges.push(Merge { into: 0, from }) }
@@ -44,15 +52,19 @@ pub fn left_to_right(input_count: Size) -> List<Merge> {
 }
 
 // Returns the steps and the output's shape. The merges have to leave only array 0.
-pub fn choose_steps(layout: Layout, sizes: Sizes, merges: [Merge]) -> (List<Step>, List<Int>)
-    fails Error {
+pub fn choose_steps(
+  layout: Layout,
+  sizes: Sizes,
+  merges: [Merge],
+  bound: Bound,
+) -> (List<Step>, List<Int>) fails Error {
   claim if succeeds { result.1 == solved_shape(layout.output, sizes) }
   claim if succeeds and keeps_every_axis(layout) { has_no_sum_or_repeat(result.0) }
   claim succeeds or fails :too_large(_)
 
   output_axes = layout.output.flatten()
   holders = count_holders(layout.inputs, output_axes)
-  var planner = Planner { inputs: layout.inputs, sizes, holders }
+  var planner = Planner { inputs: layout.inputs, sizes, bound, holders }
   output_shape = planner.shape_of(layout.output)
 
   for merge in merges {
@@ -149,11 +161,11 @@ fn Planner.combine(edit self, edit left: Operand, take right: Operand, finished:
   batch = left.axes.filter(axis => in_right.has(axis) and not finished.has(axis))
   rows = left.axes.filter(axis => not in_right.has(axis))
   @transpose(edit left, batch + rows + summed)
-  @reshape(edit left, @sizes_of(batch) + @shape_of([rows, summed]))
+  @reshape(edit left, @sizes_of(batch) + @matrix_shape(rows, summed))
   @transpose(edit right, batch + summed + columns)
-  @reshape(edit right, @sizes_of(batch) + @shape_of([summed, columns]))
+  @reshape(edit right, @sizes_of(batch) + @matrix_shape(summed, columns))
   left.axes = batch + rows + columns
-  @add(edit left, :matmul(right.array), @sizes_of(batch) + @shape_of([rows, columns]))
+  @add(edit left, :matmul(right.array), @sizes_of(batch) + @matrix_shape(rows, columns))
 }
 
 // Puts the operand's axes in the order of `axes`, and repeats it along those that it lacks.
@@ -168,7 +180,7 @@ fn Planner.expand(edit self, edit operand: Operand, axes: [Axis]) fails Error {
   @transpose(edit operand, axes.filter(axis => present.has(axis)))
   operand.axes = axes
 
-  narrow = axes.map(axis => if present.has(axis) { @size_of(axis) } else { 1 })
+  narrow = axes.map(axis => if present.has(axis) { size_of(axis, @sizes) } else { 1 })
   wide = @sizes_of(axes)
   if narrow == wide { return }
   @reshape(edit operand, narrow)
@@ -208,10 +220,12 @@ fn Planner.shape_of(self, groups: [Group]) -> List<Int> fails Error {
   shape
 }
 
-fn Planner.sizes_of(self, axes: [Axis]) -> List<Int> { axes.map(axis => @size_of(axis)) }
-
-fn Planner.size_of(self, axis: Axis) -> Int {
-  @sizes.get(axis)?.size else panic("every axis is in an equation")
+fn Planner.matrix_shape(self, rows: [Axis], columns: [Axis]) -> List<Int> fails Error {
+  shape: List<Int> = [count(@sizes_of(rows)), count(@sizes_of(columns))]
+  if @bound is :arrays_and_matrices { _ = count(shape) }
+  shape
 }
+
+fn Planner.sizes_of(self, axes: [Axis]) -> List<Int> { axes.map(axis => size_of(axis, @sizes)) }
 
 fn count(sizes: [Int]) -> Int fails Error { element_count(sizes) else fail :too_large(sizes) }

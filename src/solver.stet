@@ -10,6 +10,10 @@ import ./shapes { element_count, product, split }
 
 pub type Sizes = Map<Axis, Use>
 
+pub fn size_of(axis: Axis, sizes: Sizes) -> Int {
+  sizes.get(axis)?.size else panic("every axis is in an equation")
+}
+
 // Whether the equation's axes all have sizes, and these multiply to its size.
 pub spec fn satisfies(sizes: Sizes, equation: Equation) -> Bool {
   (every axis in equation.axes { sizes.has(axis) })

@@ -1,0 +1,60 @@
+// Chooses the order in which a plan combines its inputs. A search only proposes one, which is then
+// judged by the steps that it really takes.
+
+must only panic explicitly
+
+import ./errors { Error, OverLimit }
+import ./figures { Figures, measure }
+import ./full_search
+import ./layout { Layout }
+import ./planner { Bound, Merge }
+import ./solver { Sizes }
+import ./steps { Step, is_valid }
+
+pub type Order = left_to_right | cheapest
+
+// A call whose sizes have all been found.
+pub data Problem { input_shapes: [List<Int>], layout: read Layout, sizes: read Sizes }
+
+pub data Candidate { steps: List<Step>, output_shape: List<Int>, figures: Figures }
+
+pub fn Problem.choose(self, order: Order, limit: Int?) -> Candidate fails Error {
+  best = match order {
+    :left_to_right => @left_to_right()
+    :cheapest => @cheapest(limit)
+  }
+
+  if limit is some(most) and best.figures.peak > most {
+    fail :over_limit(OverLimit { limit: most, needed: best.figures.peak })
+  }
+
+  best
+}
+
+// Its bound is stricter than a search's, to keep the errors that callers already get (NOTES.md).
+fn Problem.left_to_right(self) -> Candidate fails Error {
+  @follow(planner.left_to_right(@layout.inputs.size), :arrays_and_matrices)
+}
+
+// Left to right wins a tie, and it's the one to fail if both are too large.
+fn Problem.cheapest(self, limit: Int?) -> Candidate fails Error {
+  found = @search(limit) else return @left_to_right()
+  plain = @left_to_right() catch :too_large(_) { return found }
+  if found.figures.is_better_than(plain.figures, limit) { found } else { plain }
+}
+
+fn Problem.search(self, limit: Int?) -> Candidate? fails Error {
+  if @layout.inputs.size > full_search.most_inputs { return none }
+  merges = try full_search.best_order(@layout, @sizes, limit)
+  @follow(merges, :arrays) catch :too_large(_) { return none }
+}
+
+fn Problem.follow(self, merges: [Merge], bound: Bound) -> Candidate fails Error {
+  (chosen, output_shape) = planner.choose_steps(@layout, @sizes, merges, bound)
+  if not is_valid(@input_shapes, chosen, output_shape) {
+    panic("the plan's steps don't fit together")
+  }
+
+  measured = measure(@input_shapes, chosen)
+  Candidate { steps: chosen, output_shape, figures: measured }
+}
