@@ -1,7 +1,7 @@
 // Writes random expressions, and remembers what each part means and where it was put. So a test
 // knows the right answer without calling anything in the package.
 
-import axes { Span }
+import axes { Order, Span }
 import random
 
 // An axis is a position in `labels` and `sizes`. The names come first, then the axes that the
@@ -49,6 +49,49 @@ pub fn random_case(seed: u32, may_share_numbers: Bool = false) -> Case {
   case.output = case.write_pattern(edit rng, arrays[input_count], is_output: true)
   case.given = case.used().filter(axis => is_name(axis) and rng.chance(0.6))
   case
+}
+
+// An expression with only bare names, each in two or three arrays, so that the order matters more.
+pub fn random_network(seed: u32, input_count: Int, axis_count: Int, choices: [Int]) -> Case {
+  var rng = random.new(seed)
+  var case = Case {
+    labels: List.filled_by(axis_count, axis => "x{axis}"),
+    sizes: List.filled_by(axis_count, _ => choices[rng.below(choices.size)]),
+    covered: [],
+  }
+
+  // The last array is the output.
+  var arrays = List.filled(input_count + 1, List<Int>())
+  var holders = List.filled_by(arrays.size, array => array)
+  for axis in 0..axis_count {
+    rng.shuffle(edit holders)
+    for array in holders.first_items(if rng.chance(0.8) { 2 } else { 3 }) {
+      arrays[array].push(axis)
+    }
+  }
+
+  for edit array in arrays { rng.shuffle(edit array) }
+  for input, array in arrays[..input_count] {
+    if input > 0 { case.expression.add(", ") }
+    pattern = case.write_names(array)
+    case.inputs.push(pattern)
+  }
+
+  case.expression.add("-> ")
+  case.output = case.write_names(arrays[input_count])
+  case
+}
+
+fn Case.write_names(edit self, chosen: [Int]) -> Pattern {
+  start = @expression.size
+  var items = List<Item>()
+  for axis in chosen {
+    span = Span { start: @expression.size, end: @expression.size + @labels[axis].size }
+    @expression.add("{@labels[axis]} ")
+    items.push(Item { terms: [Term { axis, span }], is_bare: true, span })
+  }
+
+  Pattern { items, span: Span { start, end: items.last()?.span.end else start } }
 }
 
 fn random_size(edit rng: random.Rng) -> Int { [0, 1, 1, 2, 2, 2, 2, 2, 3, 3, 3, 3][rng.below(12)] }
@@ -176,13 +219,32 @@ pub fn Case.used(self) -> List<Int> {
   Set.of((@inputs + [@output]).flat_map(pattern => @groups(pattern).flatten())).keys()
 }
 
-pub fn Case.plan(self, shapes: [List<Int>]) -> axes.Plan {
-  axes.plan(@expression, shapes, @given.map(axis => (@labels[axis][..], @sizes[axis])))
+pub fn Case.plan(
+  self,
+  shapes: [List<Int>],
+  limit: Int? = none,
+  order: Order = :left_to_right,
+) -> axes.Plan {
+  axes.plan(
+    @expression,
+    shapes,
+    @given.map(axis => (@labels[axis][..], @sizes[axis])),
+    limit,
+    order,
+  )
 }
 
 pub fn product(numbers: [Int]) -> Int {
   var result = 1
   for number in numbers { result *= number }
+  result
+}
+
+// Returns none if the product doesn't fit in an Int.
+pub fn exact_product(sizes: [Int]) -> Int? {
+  if sizes.has(0) { return 0 }
+  var result = 1
+  for size in sizes { result = try result.checked_mul(size) }
   result
 }
 

@@ -3,17 +3,9 @@
 
 import random
 import /demo/grid { Grid, carry_out }
-import ./cases { Case, Pattern, is_name, names, random_case }
+import ./cases { Case, Pattern, exact_product, is_name, names, random_case }
 
 const extremes: List<Int> = [0, 1, 1, 2, 3, 1 << 16, 1 << 31, 1 << 32, 1 << 62, Int.max_value()]
-
-// Returns none if the product doesn't fit in an Int.
-fn exact_product(sizes: [Int]) -> Int? {
-  if sizes.has(0) { return 0 }
-  var result = 1
-  for size in sizes { result = try result.checked_mul(size) }
-  result
-}
 
 fn exact_shape(case: Case, pattern: Pattern) -> List<Int>? {
   var shape = List<Int>()

@@ -72,7 +72,8 @@ fn has_number_above_one(case: Case, pattern: Pattern) -> Bool {
 test "a plan is found just when the sizes can be, and puts each element in its place" {
   set_time_limit(120s)
 
-  var rng = random.new(0), planned = 0, kinds = Set<Text>(), forms = Map<Text, Int>()
+  var rng = random.new(0), planned = 0, reordered = 0
+  var kinds = Set<Text>(), forms = Map<Text, Int>()
   for seed in 0..3_000 {
     case = random_case(u32(seed))
     if not is_solvable(case) {
@@ -94,6 +95,13 @@ test "a plan is found just when the sizes can be, and puts each element in its p
     expect plan.output_shape == expected.shape
     expect (case.expression, carry_out(plan, grids)) == (case.expression, expected)
 
+    cheapest = case.plan(case.shapes(), order: :cheapest)
+    expect cheapest.sizes == plan.sizes and cheapest.output_shape == expected.shape
+    if cheapest.steps != plan.steps {
+      expect (case.expression, carry_out(cheapest, grids)) == (case.expression, expected)
+      reordered += 1
+    }
+
     if expected.elements.size > 1 {
       planned += 1
       for form in rare_forms(case) { forms.increment(form) }
@@ -103,7 +111,7 @@ test "a plan is found just when the sizes can be, and puts each element in its p
   }
 
   // The cases have to be worth comparing.
-  expect planned > 1_000 and kinds.size == 6
+  expect planned > 1_000 and reordered > 200 and kinds.size == 6
   expect forms.size == 8 and forms.all((_, count) => count >= 20)
 }
 
