@@ -61,6 +61,7 @@ Put the inputs in a list. Each step replaces `arrays[step.array]` with an array 
 
 Inputs are combined from left to right unless you pass `order: :cheapest`, which can save a great deal. At size 2,000, `i j, j k, k -> i` then costs 8 million and not 8 billion. Sizes, the output's shape and its elements are the same in every order, but floating-point results may round differently.
 - With up to ten inputs, you get the least cost of any order whose arrays fit in an Int and in your limit, and of those the least peak.
+- With more than ten, you may not get the cheapest. A quick search finds one order, starting from the smallest array, and you get the better of that and left to right. An `over_limit` error's `needed` then works, but a smaller limit might suit an order that wasn't tried.
 
 To bound the peak in either order, pass a limit, as in `axes.plan(expression, shapes, limit: 1_000_000)`. If that's all that prevents a plan, you get an `over_limit` error, with your `limit` and the smallest one that's `needed`.
 

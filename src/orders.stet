@@ -8,6 +8,7 @@ import ./figures { Figures, measure }
 import ./full_search
 import ./layout { Layout }
 import ./planner { Bound, Merge }
+import ./quick_search
 import ./solver { Sizes }
 import ./steps { Step, is_valid }
 
@@ -44,8 +45,12 @@ fn Problem.cheapest(self, limit: Int?) -> Candidate fails Error {
 }
 
 fn Problem.search(self, limit: Int?) -> Candidate? fails Error {
-  if @layout.inputs.size > full_search.most_inputs { return none }
-  merges = try full_search.best_order(@layout, @sizes, limit)
+  merges = if @layout.inputs.size <= full_search.most_inputs {
+    try full_search.best_order(@layout, @sizes, limit)
+  } else {
+    try quick_search.good_order(@layout, @sizes)
+  }
+
   @follow(merges, :arrays) catch :too_large(_) { return none }
 }
 
