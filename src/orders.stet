@@ -7,10 +7,10 @@ import ./errors { Error, OverLimit }
 import ./figures { Figures, measure }
 import ./full_search
 import ./layout { Layout }
-import ./planner { Bound, Merge }
+import ./planner { Bound, Merge, keeps_every_axis }
 import ./quick_search
-import ./solver { Sizes }
-import ./steps { Step, is_valid }
+import ./solver { Sizes, solved_shape }
+import ./steps { Step, has_no_sum_or_repeat, is_valid }
 
 pub type Order = left_to_right | cheapest
 
@@ -19,7 +19,17 @@ pub data Problem { input_shapes: [List<Int>], layout: read Layout, sizes: read S
 
 pub data Candidate { steps: List<Step>, output_shape: List<Int>, figures: Figures }
 
+// What holds of a plan in any order.
+pub spec fn Problem.is_solved_by(self, candidate: Candidate) -> Bool {
+  is_valid(@input_shapes, candidate.steps, candidate.output_shape)
+    and candidate.output_shape == solved_shape(@layout.output, @sizes)
+    and if keeps_every_axis(@layout) { has_no_sum_or_repeat(candidate.steps) }
+}
+
 pub fn Problem.choose(self, order: Order, limit: Int?) -> Candidate fails Error {
+  claim if succeeds { @is_solved_by(result) }
+  claim succeeds or fails :too_large(_) | :over_limit(_)
+
   best = match order {
     :left_to_right => @left_to_right()
     :cheapest => @cheapest(limit)
@@ -55,6 +65,9 @@ fn Problem.search(self, limit: Int?) -> Candidate? fails Error {
 }
 
 fn Problem.follow(self, merges: [Merge], bound: Bound) -> Candidate fails Error {
+  claim if succeeds { @is_solved_by(result) }
+  claim succeeds or fails :too_large(_)
+
   (chosen, output_shape) = planner.choose_steps(@layout, @sizes, merges, bound)
   if not is_valid(@input_shapes, chosen, output_shape) {
     panic("the plan's steps don't fit together")

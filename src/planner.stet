@@ -38,6 +38,14 @@ pub spec fn keeps_every_axis(layout: Layout) -> Bool {
   }
 }
 
+// Whether every remaining array has just these axes, and nothing has been or will be summed.
+spec fn Planner.only_rearranges(self, axes: [Axis]) -> Bool {
+  has_no_sum_or_repeat(@steps)
+    and (every axis in axes { not @holders.has(axis) })
+    and (every groups in @inputs { has_same_axes(groups.flat_map(group => group), axes) })
+    and every _, product in @products { has_same_axes(product.axes, axes) }
+}
+
 pub spec fn has_same_axes(a: [Axis], b: [Axis]) -> Bool {
   (every axis in a { b.has(axis) }) and every axis in b { a.has(axis) }
 }
@@ -68,6 +76,8 @@ pub fn choose_steps(
   output_shape = planner.shape_of(layout.output)
 
   for merge in merges {
+    invariant if keeps_every_axis(layout) { planner.only_rearranges(output_axes) }
+
     var left = planner.take_operand(merge.into)
     right = planner.take_operand(merge.from)
     finished = planner.merge_holders(left.axes, right.axes)
@@ -82,6 +92,8 @@ pub fn choose_steps(
 }
 
 fn count_holders(inputs: [List<Group>], output_axes: [Axis]) -> Map<Axis, Int> {
+  claim every axis in output_axes { not result.has(axis) }
+
   var holders = Map<Axis, Int>()
   for groups in inputs {
     for group in groups {
@@ -95,6 +107,13 @@ fn count_holders(inputs: [List<Group>], output_axes: [Axis]) -> Map<Axis, Int> {
 
 // Returns a remaining array. If it's still an input, the axes that only it has are summed first.
 fn Planner.take_operand(edit self, array: Size) -> Operand fails Error {
+  claim succeeds or fails :too_large(_)
+  claim every axes: List<Axis> {
+    if succeeds and (old self).only_rearranges(axes) {
+      @only_rearranges(axes) and has_same_axes(result.axes, axes)
+    }
+  }
+
   if @products.swap_remove(array) is some(product) { return product }
 
   groups = @inputs.get(array) else panic("an order only names the inputs")
@@ -105,6 +124,10 @@ fn Planner.take_operand(edit self, array: Size) -> Operand fails Error {
 
 // Counts two arrays as one from now on, and returns the axes that nothing but those two has.
 fn Planner.merge_holders(edit self, left: [Axis], right: [Axis]) -> Set<Axis> {
+  claim if right.all(axis => not (old @holders).has(axis)) {
+    result.is_empty() and identical(@holders, old @holders)
+  }
+
   in_left = Set.of(left)
   var finished = Set<Axis>()
   for axis in right {

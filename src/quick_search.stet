@@ -63,7 +63,8 @@ fn Network.of(layout: Layout, sizes: Sizes) -> Network? {
       }
 
       network.link(position).holders.add(input)
-      network.effort_left += effort_per_axis
+      network.effort_left =
+        network.effort_left.checked_add(effort_per_axis) else panic("the axes fit in memory")
       axes.push(position)
     }
 

@@ -60,7 +60,16 @@ pub fn is_valid(inputs: [List<Int>], steps: [Step], output: [Int]) -> Bool {
   if inputs.is_empty() or inputs.any(input => element_count(input) is none) { return false }
 
   var shapes = copy inputs, is_used_up = List.filled(inputs.size, false)
-  for step in steps {
+  for at, step in steps {
+    invariant if steps[..at].all(done => not done.action.sums_or_repeats()) {
+      (every i in 0..inputs.size { product(shapes[i]) == product(inputs[i]) })
+        and if (every i in 0..inputs.size {
+          is_used_up[i] or product(inputs[i]) == product(output)
+        }) {
+          every i in 0..inputs.size { product(inputs[i]) == product(output) }
+        }
+    }
+
     if step.array >= shapes.size or is_used_up[step.array] or not fits(step, shapes) {
       return false
     }
