@@ -6,6 +6,7 @@ pub module
 must only panic explicitly
 
 import ./src/errors
+import ./src/figures { cost_of, is_peak_of, stays_within }
 import ./src/layout
 import ./src/meaning {
   are_only_sizes, are_right_sizes, is_in_two_arrays, is_real, no_sizes_fit, only_rearranges,
@@ -112,6 +113,16 @@ pub fn plan(
       and syntax.parse(expression) returns parsed
       and is_in_two_arrays(number, first, second, parsed)
   }
+
+  // The cost and the peak are those of the steps.
+  claim if succeeds { result.cost == cost_of(input_shapes, result.steps) }
+  claim if succeeds { is_peak_of(result.peak, input_shapes, result.steps) }
+
+  // No array has more elements than the limit.
+  claim if succeeds and limit is some(most) { stays_within(most, input_shapes, result.steps) }
+
+  // Only a call with a limit is refused for one, and it's told that limit and a higher one.
+  claim if fails :over_limit(over) { limit == over.limit and over.needed > over.limit }
 
   written = syntax.parse(expression)
   numbers.check_unshared(written)

@@ -2,11 +2,39 @@
 
 must only panic explicitly
 
-import ./shapes { element_count }
+import ./shapes { element_count, product }
 import ./steps { Step }
 
 // The number of multiplications, and the most elements in any one array.
 pub data Figures { cost: i128, peak: Int }
+
+// A multiply counts its result's elements, and a matmul those times the size that it sums over.
+pub spec fn cost_of(inputs: [List<Int>], steps: [Step]) -> Int {
+  last = steps.last() else return 0
+  before = steps[..steps.size - 1]
+  cost_of(inputs, before) + match last.action {
+    :multiply(_) => product(last.shape)
+    :matmul(_) => product(last.shape) * (shape_after(inputs, before, last.array).last() else 0)
+    else => 0
+  }
+}
+
+pub spec fn shape_after(inputs: [List<Int>], steps: [Step], array: Int) -> [Int] {
+  last = steps.last() else return inputs.get(array) else []
+  if last.array == array { last.shape } else { shape_after(inputs, steps[..steps.size - 1], array) }
+}
+
+// Whether no input, and no step's result, has more elements than this.
+pub spec fn stays_within(most: Int, inputs: [List<Int>], steps: [Step]) -> Bool {
+  (every shape in inputs { product(shape) <= most })
+    and every step in steps { product(step.shape) <= most }
+}
+
+pub spec fn is_peak_of(peak: Int, inputs: [List<Int>], steps: [Step]) -> Bool {
+  stays_within(peak, inputs, steps)
+    and ((any shape in inputs { product(shape) == peak })
+      or any step in steps { product(step.shape) == peak })
+}
 
 // Within the limit, the lower cost wins, and then the lower peak. Over it the lower peak wins,
 // since that's the limit that the caller will be told is needed.
@@ -27,9 +55,16 @@ pub fn add_costs(a: i128, b: i128) -> i128 {
 }
 
 fn total_cost(inputs: [List<Int>], steps: [Step]) -> i128 {
+  claim result == cost_of(inputs, steps)
+
   // A matmul sums over its array's last axis, which the step's own shape no longer has.
   var last_sizes = inputs.map(shape => shape.last()), cost: i128 = 0
-  for step in steps {
+  for at, step in steps {
+    invariant cost == cost_of(inputs, steps[..at])
+    invariant every array, size in last_sizes {
+      size == shape_after(inputs, steps[..at], array).last()
+    }
+
     edit last_size = last_sizes.get(step.array) else panic("each step is on one of the inputs")
     per_element = match step.action {
       :multiply(_) => 1
@@ -45,9 +80,25 @@ fn total_cost(inputs: [List<Int>], steps: [Step]) -> i128 {
 }
 
 fn largest_count(inputs: [List<Int>], steps: [Step]) -> Int {
+  claim inputs.is_empty() or is_peak_of(result, inputs, steps)
+
   var peak = 0
-  for shape in inputs { peak = max(peak, count(shape)) }
-  for step in steps { peak = max(peak, count(step.shape)) }
+  for at, shape in inputs {
+    invariant if at == 0 {
+      peak == 0
+    } else {
+      any done in inputs { product(done) == peak }
+    }
+
+    peak = max(peak, count(shape))
+  }
+
+  for at, step in steps {
+    invariant inputs.is_empty() or is_peak_of(peak, inputs, steps[..at])
+
+    peak = max(peak, count(step.shape))
+  }
+
   peak
 }
 

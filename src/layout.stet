@@ -33,7 +33,7 @@ pub fn lay_out(expression: Expression, shapes: [List<Int>], given: [(Str, Int)])
   claim if succeeds { has_only_true_equations(result, expression, shapes, given) }
   claim if succeeds { names_match(expression, given) }
   claim never fails :conflict(_, _) | :group_mismatch(_) | :uneven_split(_)
-  claim never fails :shared_number(_, _, _)
+  claim never fails :shared_number(_, _, _) | :over_limit(_)
 
   if shapes.size != expression.inputs.size {
     fail :wrong_input_count(WrongInputCount {

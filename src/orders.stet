@@ -4,7 +4,7 @@
 must only panic explicitly
 
 import ./errors { Error, OverLimit }
-import ./figures { Figures, measure }
+import ./figures { Figures, cost_of, is_peak_of, measure }
 import ./full_search
 import ./layout { Layout }
 import ./planner { Bound, Merge, keeps_every_axis }
@@ -23,12 +23,16 @@ pub data Candidate { steps: List<Step>, output_shape: List<Int>, figures: Figure
 pub spec fn Problem.is_solved_by(self, candidate: Candidate) -> Bool {
   is_valid(@input_shapes, candidate.steps, candidate.output_shape)
     and candidate.output_shape == solved_shape(@layout.output, @sizes)
+    and candidate.figures.cost == cost_of(@input_shapes, candidate.steps)
+    and is_peak_of(candidate.figures.peak, @input_shapes, candidate.steps)
     and if keeps_every_axis(@layout) { has_no_sum_or_repeat(candidate.steps) }
 }
 
 pub fn Problem.choose(self, order: Order, limit: Int?) -> Candidate fails Error {
   claim if succeeds { @is_solved_by(result) }
   claim succeeds or fails :too_large(_) | :over_limit(_)
+  claim if succeeds and limit is some(most) { result.figures.peak <= most }
+  claim if fails :over_limit(over) { limit == over.limit and over.needed > over.limit }
 
   best = match order {
     :left_to_right => @left_to_right()

@@ -77,7 +77,7 @@ pub fn solve(equations: [Equation]) -> Sizes fails Error {
     is_unsolvable(equations)
   }
 
-  claim never fails :shared_number(_, _, _)
+  claim never fails :shared_number(_, _, _) | :over_limit(_)
 
   // Lone axes go first, so that a conflict between two of them isn't blamed on a group.
   ordered = equations.sorted_by(equation => equation.axes.size > 1)
