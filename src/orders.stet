@@ -34,6 +34,12 @@ pub fn Problem.choose(self, order: Order, limit: Int?) -> Candidate fails Error 
   claim if succeeds and limit is some(most) { result.figures.peak <= most }
   claim if fails :over_limit(over) { limit == over.limit and over.needed > over.limit }
 
+  // No order does worse than left to right, when that's allowed.
+  claim if @left_to_right() returns plain
+      and (if limit is some(most) { plain.figures.peak <= most }) {
+    succeeds and result.figures.cost <= plain.figures.cost
+  }
+
   best = match order {
     :left_to_right => @left_to_right()
     :cheapest => @cheapest(limit)
