@@ -178,3 +178,19 @@ test "with huge and empty axes, a call is only too large if every order is" {
   notes = common_notes(4_000, seed => random_network(seed, 2 + Int(seed) % 4, 6, extremes))
   expect notes.has("every order is too large") and notes.has("left to right is too large")
 }
+
+// The model would take too long here. A search that missed some orders would miss different ones
+// once the inputs were reversed.
+test "with seven to ten inputs, the figures don't depend on which comes first" {
+  set_time_limit(120s)
+
+  for seed in 0..200 {
+    case = random_network(u32(seed), 7 + seed % 4, 14, small)
+    (inputs, output) = case.expression.cut('-')
+    backward = "{inputs.split(',').list().reversed().join(",")} -{output else ""}"
+    plan = case.plan(case.shapes(), order: :cheapest)
+    expect recounted(axes.plan(backward, case.shapes().reversed(), order: :cheapest))
+      == recounted(plan)
+    expect case.plan(case.shapes(), order: :cheapest).steps == plan.steps
+  }
+}

@@ -153,3 +153,11 @@ test "an empty batch of huge matrices is only refused by a plain call" {
   ])
   expect figures(axes.plan("z a b k, z k, z a k -> z b", shapes, order: :cheapest)) == (0, 0)
 }
+
+test "every order of ten inputs is tried" {
+  // Seven scalars cost 6 to multiply together, and 30 to multiply into the smallest array.
+  expression = "{",".repeat(7)}{triangle}"
+  shapes = List.filled(7, List<Int>()) + triangle_shapes
+  expect figures(axes.plan(expression, shapes, order: :cheapest)) == (2_536, 500)
+  expect figures(axes.plan(expression, shapes, limit: 499, order: :cheapest)) == (3_336, 300)
+}
