@@ -13,6 +13,11 @@ fn main() {
   Console.print("w is {plan.sizes["w"]}, and the output is {plan.output_shape}")
   for step in plan.steps { Console.print("{step}") }
 
+  // With several inputs, you can ask for the cheapest order, and limit the size of any one array.
+  shapes: List<List<Int>> = [[2000, 2000], [2000, 2000], [2000]]
+  quick = axes.plan("i j, j k, k -> i", shapes, limit: 5_000_000, order: :cheapest)
+  Console.print("{quick.cost} multiplications, and at most {quick.peak} elements in an array")
+
   expression = "row mid, mid col -> row col"
   _ = axes.plan(expression, [[2, 3], [4, 5]]) catch e { Console.print(e.explain(expression)) }
 }
@@ -21,6 +26,7 @@ fn main() {
 w is 5, and the output is [8, 3, 4, 5]
 array 0: reshape to [8, 4, 5, 3]
 array 0: transpose([0, 3, 1, 2]) to [8, 3, 4, 5]
+8000000 multiplications, and at most 4000000 elements in an array
 mid is 3 in axis 1 of input 0, but 4 in axis 0 of input 1
   row mid, mid col -> row col
       ^^^  ^^^
@@ -66,7 +72,7 @@ Inputs are combined from left to right unless you pass `order: :cheapest`, which
 To bound the peak in either order, pass a limit, as in `axes.plan(expression, shapes, limit: 1_000_000)`. If that's all that prevents a plan, you get an `over_limit` error, with your `limit` and the smallest one that's `needed`.
 
 ## What's proved
-These start from the expression as the parser read it. src/meaning.stet says what the notation means, and the claims are on `plan` in axes.stet.
+These start from the expression as the parser read it. src/meaning.stet says what the notation means, and the claims are on `plan` in axes.stet, and in proved.stet. They hold for either order and any limit.
 
 - **A name has one size everywhere.** `plan.sizes` has just the expression's names. With those sizes, and the same sizes for every ellipsis, each input's pattern gives its shape, each given size is met, and the output's pattern gives `plan.output_shape`.
 - **No size is guessed.** No other sizes for the names would have fitted. `solve` (src/solver.stet) also claims that each comes from a place where it was the only unknown.
@@ -75,22 +81,28 @@ These start from the expression as the parser read it. src/meaning.stet says wha
 - **Two arrays never share a number in a plan.** An expression gets a `shared_number` error just when a number other than 1 is in two of its arrays, whatever the shapes and the given sizes.
 - **A `shared_number` error is true.** The bytes that you wrote at both of its places read as its number, which isn't 1, and the first is in an earlier array than the second. How the parser divides the text into arrays and words is only tested.
 - **No element is lost or invented.** A plan with no `sum`, `matmul` or `repeat` has as many elements in its output as in each input. A plan has none of those steps if every input has just the output's names, all or none of the arrays have an ellipsis, and the only number is 1.
-- Element counts are exact, and never wrap around.
+- **The cost and the peak are those of the steps,** exactly.
+- **No array has more elements than your limit,** whether it's an input or a step's result.
+- **Asking for the cheapest order is never worse.** If left to right gets a plan, the cheapest order isn't refused under the same limit, and costs no more. That it's the cheapest of all is only tested.
+- **An `over_limit` error gives your limit and a higher one.** From left to right, that's the smallest that gets a plan. For the cheapest order, that it works and is the smallest are only tested.
+- Element counts and costs are exact, and never wrap around.
 - No expression or shape makes planning loop forever.
 
 None of that says when a plan is found, that the other errors are true, or which of those a bad call gets.
 
-**Checked on every call:** each step fits the arrays that it's applied to, every input is used once, and the last step leaves the output's shape. A plan that failed this check would be a bug, and panics. The element count's proof rests on this check.
+**Checked on every call:** each step fits the arrays that it's applied to, every array but 0 is multiplied into another and then left alone, and the last step leaves the output's shape. A plan that failed this check would be a bug, and panics. The element count's proof rests on this check.
 
 **Only tested:**
 | What | Where |
 |-|-|
-| A plan is found whenever the sizes can be found one at a time, and its steps put each element in its place | tests/model.tests compares 3,000 random expressions with a direct evaluation |
+| A plan is found whenever the sizes can be found one at a time, and its steps put each element in its place | tests/model.tests compares 3,000 random expressions with a direct evaluation, in both orders |
+| With up to ten inputs, the cheapest order has the least cost and then the least peak, left to right wins a tie, `needed` is the smallest limit, and a call is only `too_large` if every order is | tests/every_order.tests tries every order of 9,640 random calls with up to six inputs. For seven to ten, it checks that reversing the inputs changes neither figure |
+| With more, a chain is taken from its vector's end, `needed` works, and the elements are those of left to right | tests/many_inputs.tests |
 | Parsing, and the errors for a wrong expression, rank or name | src/syntax.tests, and tests/mistakes.tests, which makes one mistake in a random expression |
 | A `shared_number` error picks the leftmost pair, and underlines each number as it was written | tests/model.tests, on 3,000 random expressions that may share numbers, and tests/shared_numbers.tests |
 | Names in any script work, a name's two spellings are never two axes, and errors are safe to print | tests/any_script.tests, on Unicode's own lists of characters |
 | Sizes that disagree get a true error, and its message, `spans()` and `explain` show each place that it rests on | tests/wrong_sizes.tests, on 5,000 random calls |
 | Planning doesn't panic, and `too_large` is only for a count that doesn't fit | All of those, and tests/huge_sizes.tests |
-| Planning stays fast | test/large.stet, with 100,000 axes in a few inputs, or 100,000 inputs with a few axes in use at once. With many of both, a plan grows with their product |
+| Planning stays fast | test/large.stet, in both orders, with 100,000 axes in a few inputs, or 100,000 inputs with a few axes in use at once. With many of both, a plan grows with their product. The cheapest order always plans left to right too, to compare them |
 
 The random expressions (tests/cases.tests) have up to six inputs, five names and four numbers, with ellipses and nested parentheses.
