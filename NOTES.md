@@ -1,7 +1,7 @@
 # Notes
 
 ## Open questions about the spec
-- Should a plain call accept an empty batch of huge matrices? `z i j, z j -> z i` on [0, 2^32, 2^32] and [0, 2^32] has always been `too_large`, because one matrix wouldn't fit in an Int, though every array does. A plain call has to keep its errors, and an order whose arrays fit has to be allowed, so for now only a call for the cheapest order gets a plan. If both should, `Bound` in src/planner.stet can go.
+None.
 
 ## Rules that must always hold
 1. An axis name has one size everywhere, and a conflict shows me both uses.
@@ -15,6 +15,7 @@
 9. The cost and the peak that I'm told are those of the steps that I get.
 10. No array in my plan has more elements than my limit.
 11. Asking for the cheapest order never costs me more than left to right would under the same limit, and never loses me a plan.
+12. When I get a plan for an input with a shorter ellipsis, its output is what I'd get by copying that input along the missing axes myself.
 
 ## Other rules
 - A name is made of letters in any script, the marks on them, the digits 0 to 9 and `_`, and can't start with a digit or a mark. Case matters, and `_` is an ordinary name.
@@ -30,13 +31,15 @@
 - An array has at most one ellipsis, and an input's can't be inside parentheses. The output may only have one if an input does.
 - Several inputs are multiplied, as in einsum, by the steps `multiply` and `matmul`. A `matmul` counts as a sum.
 - An axis that's only in the output is repeated, and its size has to be given or be written as a number. An input is also repeated along the axes that it lacks when it's multiplied with another, as in `i, j -> i j`. So an expression is only sure to have no sum or repeat if every input has just the output's axes.
-- Nothing is broadcast between inputs. A size of 1 conflicts with any other size, and the ellipsis covers the same sizes in each input that has one.
+- A size of 1 is never stretched to match another input. It conflicts with any other size, under a name or in an ellipsis.
+- Ellipses line up from the right, and the output's stands for the longest. An input with a shorter one lacks the leading axes, as it might lack a named one. So `..., ... -> ...` on [2, 3] and [3] means `a b, b -> a b`, and asks for a repeat as that does.
+- The error for ellipses that disagree gives all the sizes that each of the two covers. Its second input is the leftmost that disagrees with an earlier one, and its first is the leftmost that the second disagrees with.
 - A size may be 0, but not negative. A group of size 0 with a known axis of size 0 says nothing about its other axes, so their sizes have to come from elsewhere.
 - A group with two unknown sizes is refused, even if its size is 1.
 - Every size in a group has to be known, even if the group is never split. So `(a b) c -> c (a b)` needs a size for `a` or `b`.
 - A given size has to name an axis in the expression. It may repeat what a shape says, and is then checked against it.
 - There's no limit on the number of inputs or axes. A plan grows with the inputs times the axes, so a caller who plans strangers' expressions should bound their length.
-- Every array in a plan, including those partway through, must have sizes and an element count that fit in an Int. A `matmul` packs its rows, its columns and its summed axes into one size each, so those have to fit even if its arrays are empty.
+- Every array in a plan, including those partway through, must have sizes and an element count that fit in an Int. A `matmul` packs its rows, its columns and its summed axes into one size each, so those have to fit even if its arrays are empty. One matrix of an empty batch needn't fit, in either order.
 - In any order, an axis is summed as soon as no other remaining array has it and the output lacks it, and the output's own axes are repeated last.
 - If left to right ties with the cheapest order on both cost and peak, its steps are the ones returned. The same call always gets the same plan.
 - The quick search for over ten inputs gives up, and leaves just left to right, if it meets an array that's too large or has looked at a million axes plus eight for each in the inputs.
