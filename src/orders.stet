@@ -7,7 +7,7 @@ import ./errors { Error, OverLimit }
 import ./figures { Figures, cost_of, is_peak_of, measure }
 import ./full_search
 import ./layout { Layout }
-import ./planner { Bound, Merge, keeps_every_axis }
+import ./planner { Merge, keeps_every_axis }
 import ./quick_search
 import ./solver { Sizes, solved_shape }
 import ./steps { Step, has_no_sum_or_repeat, is_valid }
@@ -52,9 +52,8 @@ pub fn Problem.choose(self, order: Order, limit: Int?) -> Candidate fails Error 
   best
 }
 
-// Its bound is stricter than a search's, to keep the errors that callers already get (NOTES.md).
 fn Problem.left_to_right(self) -> Candidate fails Error {
-  @follow(planner.left_to_right(@layout.inputs.size), :arrays_and_matrices)
+  @follow(planner.left_to_right(@layout.inputs.size))
 }
 
 // Left to right wins a tie, and it's the one to fail if both are too large.
@@ -71,14 +70,14 @@ fn Problem.search(self, limit: Int?) -> Candidate? fails Error {
     try quick_search.good_order(@layout, @sizes)
   }
 
-  @follow(merges, :arrays) catch :too_large(_) { return none }
+  @follow(merges) catch :too_large(_) { return none }
 }
 
-fn Problem.follow(self, merges: [Merge], bound: Bound) -> Candidate fails Error {
+fn Problem.follow(self, merges: [Merge]) -> Candidate fails Error {
   claim if succeeds { @is_solved_by(result) }
   claim succeeds or fails :too_large(_)
 
-  (chosen, output_shape) = planner.choose_steps(@layout, @sizes, merges, bound)
+  (chosen, output_shape) = planner.choose_steps(@layout, @sizes, merges)
   if not is_valid(@input_shapes, chosen, output_shape) {
     panic("the plan's steps don't fit together")
   }

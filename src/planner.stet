@@ -15,14 +15,9 @@ type Operand { array: Size, axes: List<Axis>, shape: List<Int> }
 // Multiplies one remaining array into another.
 pub data Merge { into: Size, from: Size }
 
-// What has to have an element count that fits in an Int. The two only differ for a matmul of an
-// empty batch of matrices.
-pub type Bound = arrays | arrays_and_matrices
-
 type Planner {
   inputs: [List<Group>],
   sizes: read Sizes,
-  bound: Bound,
   // How many of the remaining arrays have each axis that the output lacks. An axis is summed as
   // early as it can be, which is when that's down to one.
   holders: Map<Axis, Int>,
@@ -60,19 +55,15 @@ pub fn left_to_right(input_count: Size) -> List<Merge> {
 }
 
 // Returns the steps and the output's shape. The merges have to leave only array 0.
-pub fn choose_steps(
-  layout: Layout,
-  sizes: Sizes,
-  merges: [Merge],
-  bound: Bound,
-) -> (List<Step>, List<Int>) fails Error {
+pub fn choose_steps(layout: Layout, sizes: Sizes, merges: [Merge]) -> (List<Step>, List<Int>)
+    fails Error {
   claim if succeeds { result.1 == solved_shape(layout.output, sizes) }
   claim if succeeds and keeps_every_axis(layout) { has_no_sum_or_repeat(result.0) }
   claim succeeds or fails :too_large(_)
 
   output_axes = layout.output.flatten()
   holders = count_holders(layout.inputs, output_axes)
-  var planner = Planner { inputs: layout.inputs, sizes, bound, holders }
+  var planner = Planner { inputs: layout.inputs, sizes, holders }
   output_shape = planner.shape_of(layout.output)
 
   for merge in merges {
@@ -184,11 +175,11 @@ fn Planner.combine(edit self, edit left: Operand, take right: Operand, finished:
   batch = left.axes.filter(axis => in_right.has(axis) and not finished.has(axis))
   rows = left.axes.filter(axis => not in_right.has(axis))
   @transpose(edit left, batch + rows + summed)
-  @reshape(edit left, @sizes_of(batch) + @matrix_shape(rows, summed))
+  @reshape(edit left, @batch_shape(batch, rows, summed))
   @transpose(edit right, batch + summed + columns)
-  @reshape(edit right, @sizes_of(batch) + @matrix_shape(summed, columns))
+  @reshape(edit right, @batch_shape(batch, summed, columns))
   left.axes = batch + rows + columns
-  @add(edit left, :matmul(right.array), @sizes_of(batch) + @matrix_shape(rows, columns))
+  @add(edit left, :matmul(right.array), @batch_shape(batch, rows, columns))
 }
 
 // Puts the operand's axes in the order of `axes`, and repeats it along those that it lacks.
@@ -243,10 +234,14 @@ fn Planner.shape_of(self, groups: [Group]) -> List<Int> fails Error {
   shape
 }
 
-fn Planner.matrix_shape(self, rows: [Axis], columns: [Axis]) -> List<Int> fails Error {
-  shape: List<Int> = [count(@sizes_of(rows)), count(@sizes_of(columns))]
-  if @bound is :arrays_and_matrices { _ = count(shape) }
-  shape
+// The shape of a batch of matrices. A matrix that's too large by itself is blamed, unless the batch
+// is empty.
+fn Planner.batch_shape(self, batch: [Axis], rows: [Axis], columns: [Axis]) -> List<Int>
+    fails Error {
+  batch_sizes = @sizes_of(batch)
+  matrix: List<Int> = [count(@sizes_of(rows)), count(@sizes_of(columns))]
+  if not batch_sizes.has(0) { _ = count(matrix) }
+  batch_sizes + matrix
 }
 
 fn Planner.sizes_of(self, axes: [Axis]) -> List<Int> { axes.map(axis => size_of(axis, @sizes)) }

@@ -2,7 +2,7 @@ import ./syntax
 
 fn steps_for(expression: Str, input_shapes: [List<Int>], merges: [Merge]) -> List<Text> {
   laid_out = layout.lay_out(syntax.parse(expression), input_shapes, [])
-  (chosen, _) = choose_steps(laid_out, solver.solve(laid_out.equations), merges, :arrays)
+  (chosen, _) = choose_steps(laid_out, solver.solve(laid_out.equations), merges)
   chosen.map(step => "{step.array} {step.action} {step.shape}")
 }
 

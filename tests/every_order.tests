@@ -98,6 +98,7 @@ fn expect_best_order(case: Case) -> Set<Text> {
 }
 
 fn expect_rescue(case: Case, allowed: [Outcome]) -> Set<Text> {
+  expect outcomes(case, :left_to_right).is_empty()
   if allowed.is_empty() {
     expect case.plan(case.shapes(), none, :cheapest) fails :too_large(_)
     expect case.plan(case.shapes(), -1, :cheapest) fails :too_large(_)

@@ -145,13 +145,21 @@ test "an order isn't allowed if a matmul of empty arrays would have too many row
   expect figures(axes.plan("z a b k, z k, z a -> z b", shapes, order: :cheapest)) == (0, 0)
 }
 
-test "an empty batch of huge matrices is only refused by a plain call" {
-  huge = 1 << 32
+test "an empty batch of huge matrices gets a plan in either order" {
+  (huge, order) = (1 << 32, each(axes.Order.all))
+  plan = axes.plan("z i j, z j -> z i", [[0, huge, huge], [0, huge]], order: order)
+  expect plan.output_shape == [0, huge] and figures(plan) == (0, 0)
+
   shapes: List<List<Int>> = [[0, huge, huge, 2], [0, 2], [0, huge, 2]]
-  expect axes.plan("z a b k, z k, z a k -> z b", shapes) fails :too_large([
-    4_294_967_296, 8_589_934_592,
+  expect figures(axes.plan("z a b k, z k, z a k -> z b", shapes, order: order)) == (0, 0)
+}
+
+test "in any other batch, a huge matrix is blamed" {
+  huge = 1 << 32
+  shapes: List<List<Int>> = [[3, huge, 2], [3, 2, huge], [huge], [huge]]
+  expect axes.plan("b i j, b j k, i, k -> b", shapes) fails :too_large([
+    4_294_967_296, 4_294_967_296,
   ])
-  expect figures(axes.plan("z a b k, z k, z a k -> z b", shapes, order: :cheapest)) == (0, 0)
 }
 
 test "every order of ten inputs is tried" {
