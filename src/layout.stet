@@ -13,7 +13,7 @@ pub type Axis =
   | name(Text)
   // A number and its place in the expression. Two numbers are two axes, even if they're equal.
   | number(Int, Size)
-  // One of the axes that the ellipsis covers.
+  // One of the axes that an ellipsis covers. The last is 0, so ellipses line up from the right.
   | ellipsis(Size)
 
 // The axes that are packed into one axis of an array. The last of them varies fastest.
@@ -43,18 +43,19 @@ pub fn lay_out(expression: Expression, shapes: [List<Int>], given: [(Str, Int)])
   }
 
   check_names(expression, given)
-  ellipsis_rank = ellipsis_rank(expression.inputs, shapes)
+  ranks = ellipsis_ranks(expression.inputs, shapes)
 
   var equations = known_equations(expression, given), inputs = List<List<Group>>()
   spec known = equations
   for input, pattern in expression.inputs {
     invariant inputs.size == input and known.is_prefix_of(equations)
 
-    proof count_groups(pattern.items, ellipsis_rank)
-    inputs.push(add_input(edit equations, input, pattern, shapes[input], ellipsis_rank))
+    proof count_groups(pattern.items, ranks[input])
+    inputs.push(add_input(edit equations, input, pattern, shapes[input], ranks[input]))
   }
 
-  output = expression.output.items.flat_map(item => groups_of(item, ellipsis_rank))
+  longest = ranks.max() else 0
+  output = expression.output.items.flat_map(item => groups_of(item, longest))
   Layout { inputs, output, equations }
 }
 
@@ -151,39 +152,47 @@ fn groups_of(item: Item, ellipsis_rank: Size) -> List<Group> {
       :name(name) => axes.push(:name(name))
       :number(1) => {}  // There's nothing to sum or repeat, so a reshape can add or drop it.
       :number(size) => axes.push(:number(size, term.span.start))
-      :ellipsis => for index in 0..ellipsis_rank { axes.push(:ellipsis(index)) }
+      :ellipsis => for index in reverse 0..ellipsis_rank { axes.push(:ellipsis(index)) }
     }
   }
 
   if item.is_ellipsis() { axes.map(axis => List.filled(1, axis)) } else { [axes] }
 }
 
-// Checks each input's number of axes, and returns how many of them the ellipsis covers.
-fn ellipsis_rank(patterns: [Pattern], shapes: [List<Int>]) -> Size fails Error {
+// Checks each input's number of axes, and returns how many of them its ellipsis covers.
+fn ellipsis_ranks(patterns: [Pattern], shapes: [List<Int>]) -> List<Size> fails Error {
   proved require patterns.size == shapes.size
   claim succeeds or fails :wrong_rank(_) | :ellipsis_conflict(_, _)
-  claim if succeeds { result == covered_sizes(patterns, shapes).size }
   claim if succeeds {
-    every input, pattern in patterns { shapes[input].size == rank_of(pattern.items, result) }
+    (result.max() else 0) == covered_sizes(patterns, shapes).size
   }
 
-  var first: EllipsisUse? = none
+  claim if succeeds {
+    result.size == patterns.size
+      and every input, rank in result { shapes[input].size == rank_of(patterns[input].items, rank) }
+  }
+
+  var ranks = List<Size>(), earlier = List<EllipsisUse>(), longest = List<Int>()
   for input, pattern in patterns {
-    invariant (first is none)
-      == patterns[..input].all(done => not done.items.any(item => is_bare_ellipsis(item)))
-    invariant if first is some(earlier) {
-      earlier.sizes.size == covered_sizes(patterns, shapes).size
+    found = ellipsis_use(input, pattern, shapes[input])
+    ranks.push(found?.sizes.size else 0)
+    use = found else continue
+
+    // The longest ends with each earlier one, so sizes that line up with it line up with them all.
+    if not line_up(longest, use.sizes) {
+      first = earlier.first_where(other => not line_up(other.sizes, use.sizes))
+        else panic("the longest is one of the earlier ones")
+      fail :ellipsis_conflict(first, use)
     }
 
-    use = ellipsis_use(input, pattern, shapes[input]) else continue
-    if first is none { first = use }
-    if first is some(earlier) and earlier.sizes != use.sizes {
-      fail :ellipsis_conflict(earlier, use)
-    }
+    if use.sizes.size > longest.size { longest = use.sizes }
+    earlier.push(use)
   }
 
-  first?.sizes.size else 0
+  ranks
 }
+
+fn line_up(a: [Int], b: [Int]) -> Bool { a.ends_with(b) or b.ends_with(a) }
 
 fn ellipsis_use(input: Size, pattern: Pattern, shape: [Int]) -> EllipsisUse? fails Error {
   claim if succeeds {
@@ -254,7 +263,7 @@ pub Axis is Shown {
     match self {
       :name(name) => name
       :number(size, _) => "{size}"
-      :ellipsis(index) => "...[{index}]"
+      :ellipsis(index) => "...[-{index + 1}]"
     }
   }
 }

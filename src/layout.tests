@@ -11,13 +11,19 @@ fn refusal(text: Str, shapes: [List<Int>], given: [(Str, Int)] = []) -> Text {
 
 test "an ellipsis covers the axes that the other items leave" {
   layout = laid_out("a ... (b 1) -> (... a) b ()", [[2, 3, 4, 5]])
-  expect "{layout.inputs}" == "[[[a], [...[0]], [...[1]], [b]]]"
-  expect "{layout.output}" == "[[...[0], ...[1], a], [b], []]"
+  expect "{layout.inputs}" == "[[[a], [...[-2]], [...[-1]], [b]]]"
+  expect "{layout.output}" == "[[...[-2], ...[-1], a], [b], []]"
 }
 
 test "an ellipsis may cover no axes" {
   layout = laid_out("a ... -> a (...)", [[2]])
   expect "{layout.inputs} {layout.output}" == "[[[a]]] [[a], []]"
+}
+
+test "a shorter ellipsis covers the last axes of the longest" {
+  layout = laid_out("... a, ... -> (...)", [[3, 4], [2, 3]])
+  expect "{layout.inputs}" == "[[[...[-1]], [a]], [[...[-2]], [...[-1]]]]"
+  expect "{layout.output}" == "[[...[-2], ...[-1]]]"
 }
 
 test "given sizes, numbers and shapes all become equations" {
@@ -55,4 +61,4 @@ expect refusal("a -> a b", [[2]]) == "b isn't in any input, so its size has to b
 expect refusal("... a, a, a ... -> a", [[4, 2], [2], [2, 1]])
   == "... is [4] in input 0, but [1] in input 2"
 
-expect refusal("..., ... ->", [[], [2]]) == "... is [] in input 0, but [2] in input 1"
+expect refusal("..., ... ->", [[], [2]]) == "accepted"

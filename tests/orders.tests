@@ -4,10 +4,10 @@ import axes { OverLimit, Plan }
 import /demo/grid { Grid, carry_out }
 import ./cases { product }
 
-fn figures(plan: Plan) -> (i128, Int) { (plan.cost, plan.peak) }
+pub fn figures(plan: Plan) -> (i128, Int) { (plan.cost, plan.peak) }
 
 // Each input holds 1, 2, 3 and so on.
-fn output(plan: Plan) -> List<Int> {
+pub fn output(plan: Plan) -> List<Int> {
   grids = plan.input_shapes.map(shape => {
     Grid { shape, elements: List.filled_by(product(shape), at => at + 1) }
   })
