@@ -5,7 +5,7 @@ import axes { Order, Span }
 import random
 
 // An axis is a position in `labels` and `sizes`. The names come first, then the axes that the
-// ellipsis covers, and then the numbers.
+// longest ellipsis covers, and then the numbers.
 pub data Case {
   expression: Text = "",
   labels: List<Text>,
@@ -16,7 +16,9 @@ pub data Case {
   given: List<Int> = [],
 }
 
-pub data Pattern { items: List<Item>, span: Span }
+// Its ellipsis lacks the first `missing` of the covered axes.
+pub data Pattern { items: List<Item>, span: Span, missing: Int = 0 }
+
 pub data Item { terms: List<Term>, is_bare: Bool, span: Span }
 pub data Term { axis: Int, span: Span }
 
@@ -48,7 +50,19 @@ pub fn random_case(seed: u32, may_share_numbers: Bool = false) -> Case {
   case.expression.add("->")
   case.output = case.write_pattern(edit rng, arrays[input_count], is_output: true)
   case.given = case.used().filter(axis => is_name(axis) and rng.chance(0.6))
+  case.shorten_ellipses(edit rng)
   case
+}
+
+// One input keeps every covered axis, and each of the others may lose some.
+fn Case.shorten_ellipses(edit self, edit rng: random.Rng) {
+  holders = List
+    .filled_by(@inputs.size, input => input)
+    .filter(input => @inputs[input].items.any(item => item.is_ellipsis()))
+  longest = rng.choice(holders) else return
+  for input in holders {
+    if input != longest { @inputs[input].missing = rng.below(@covered.size + 1) }
+  }
 }
 
 // An expression with only bare names, each in two or three arrays, so that the order matters more.
@@ -201,10 +215,13 @@ pub fn Item.is_ellipsis(self) -> Bool { @is_bare and @terms[0].axis == ellipsis 
 
 pub fn Pattern.terms(self) -> List<Term> { @items.flat_map(item => item.terms) }
 
+pub fn Case.covered_by(self, pattern: Pattern) -> List<Int> { @covered[pattern.missing..] }
+
 // The axes that are packed into each axis of an array.
 pub fn Case.groups(self, pattern: Pattern) -> List<List<Int>> {
+  covered = @covered_by(pattern)
   pattern.items.flat_map(item => {
-    packed = item.terms.flat_map(term => if term.axis == ellipsis { @covered } else { [term.axis] })
+    packed = item.terms.flat_map(term => if term.axis == ellipsis { covered } else { [term.axis] })
     if item.is_ellipsis() { packed.map(axis => List.filled(1, axis)) } else { [packed] }
   })
 }

@@ -94,3 +94,45 @@ test "an error's second input is the leftmost that disagrees with any earlier on
   expect message("..., ..., ..., ... ->", [[5], [8, 5], [7, 5], [4]])
     == "... is [8, 5] in input 1, but [7, 5] in input 2"
 }
+
+fn disagree(a: [Int], b: [Int]) -> Bool {
+  any back in 1..=min(a.size, b.size) { a[a.size - back] != b[b.size - back] }
+}
+
+// Compares every pair of inputs, where each is nothing but an ellipsis.
+fn first_disagreement(shapes: [List<Int>]) -> (Int, Int)? {
+  for second in 0..shapes.size {
+    for first in 0..second {
+      if disagree(shapes[first], shapes[second]) { return (first, second) }
+    }
+  }
+
+  none
+}
+
+fn expect_lined_up(shapes: [List<Int>]) {
+  expression = "{shapes.map(_ => "...").join(", ")} -> ..."
+  if first_disagreement(shapes) is some((first, second)) {
+    expect message(expression, shapes)
+      == "... is {shapes[first]} in input {first}, but {shapes[second]} in input {second}"
+  } else {
+    expect axes.plan(expression, shapes).output_shape == shapes.max_by(shape => shape.size)
+  }
+}
+
+test "four short ellipses get a plan, or the error for their first disagreement" {
+  set_time_limit(120s)
+
+  // These are all the shapes with up to three axes of size 1 or 2.
+  var shapes = List<List<Int>>()
+  for rank in 0..=3 {
+    for bits in 0..(1 << rank) {
+      shapes.push(List.filled_by(rank, axis => 1 + (bits >> axis) % 2))
+    }
+  }
+
+  pairs = shapes.flat_map(a => shapes.map(b => (a, b)))
+  for (a, b) in pairs {
+    for (c, d) in pairs { expect_lined_up([a, b, c, d]) }
+  }
+}

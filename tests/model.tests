@@ -61,6 +61,14 @@ fn rare_forms(case: Case) -> List<Text> {
   if sums and repeats { forms.push("a summed number and a repeated one") }
 
   if case.expression.contains("((") { forms.push("nested parentheses") }
+  if case.inputs.any(input => 0 < input.missing < case.covered.size) {
+    forms.push("an ellipsis with some of the longest's axes")
+  }
+
+  if case.inputs.any(input => 0 < input.missing and input.missing == case.covered.size) {
+    forms.push("an ellipsis with none of the longest's axes")
+  }
+
   if case.inputs.size > 3 { forms.push("{case.inputs.size} inputs") }
   forms
 }
@@ -112,7 +120,46 @@ test "a plan is found just when the sizes can be, and puts each element in its p
 
   // The cases have to be worth comparing.
   expect planned > 1_000 and reordered > 200 and kinds.size == 6
-  expect forms.size == 8 and forms.all((_, count) => count >= 20)
+  expect forms.size == 10 and forms.all((_, count) => count >= 20)
+}
+
+// Copies an input along the axes that its ellipsis lacks.
+fn widened(case: Case, pattern: Pattern, grid: Grid) -> Grid {
+  at = pattern.items.find_where(item => item.is_ellipsis()) else return grid
+  missing = case.covered[..pattern.missing].map(axis => case.sizes[axis])
+  (before, after) = (grid.shape[..at], grid.shape[at..])
+  var elements = List<Int>()
+  for block in 0..product(before) {
+    elements += grid.elements[block * product(after)..][..product(after)].repeat(product(missing))
+  }
+
+  Grid { shape: before + missing + after, elements }
+}
+
+test "a shorter ellipsis gives what copying its input along the missing axes would" {
+  set_time_limit(120s)
+
+  var rng = random.new(0), compared = 0
+  for seed in 0..6_000 {
+    drawn = random_case(u32(seed))
+    if drawn.inputs.all(input => input.missing == 0) { continue }
+
+    case = Case { ..drawn, given: drawn.used().filter(is_name) }
+    grids = case.shapes().map(shape => {
+      Grid { shape, elements: List.filled_by(product(shape), _ => rng.below(100)) }
+    })
+
+    copies = List.filled_by(grids.size, input => widened(case, case.inputs[input], grids[input]))
+    expected = carry_out(case.plan(copies.map(grid => grid.shape)), copies)
+    for order in axes.Order.all {
+      plan = case.plan(case.shapes(), order: order)
+      expect (case.expression, carry_out(plan, grids)) == (case.expression, expected)
+    }
+
+    if expected.elements.any(element => element != 0) { compared += 1 }
+  }
+
+  expect compared > 300
 }
 
 // The leftmost number other than 1 that an earlier array also has, with its leftmost use and then

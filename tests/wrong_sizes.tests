@@ -44,7 +44,7 @@ fn Call.facts(self) -> List<Fact> {
 
   for input, pattern in @case.inputs {
     spans = pattern.items.flat_map(item => {
-      List.filled(if item.is_ellipsis() { @case.covered.size } else { 1 }, item.span)
+      List.filled(if item.is_ellipsis() { @case.covered_by(pattern).size } else { 1 }, item.span)
     })
 
     for axis, group in @case.groups(pattern) {
@@ -63,7 +63,7 @@ fn Call.ellipsis_uses(self) -> List<EllipsisUse> {
   var uses = List<EllipsisUse>()
   for input, pattern in @case.inputs {
     at = pattern.items.find_where(item => item.is_ellipsis()) else continue
-    sizes = @shapes[input][at..at + @case.covered.size]
+    sizes = @shapes[input][at..at + @case.covered_by(pattern).size]
     uses.push(EllipsisUse { input, sizes, span: pattern.items[at].span })
   }
 
