@@ -36,6 +36,20 @@ fn plan_in(order: Order) {
     () => axes.plan("... a, ... -> (...)", [ones + [7], ones], order: order).output_shape == [1],
   )
 
+  ellipses = "{"..., ".repeat(count)}... -> ..."
+  short = List.filled(count - 1, List.filled(1, 1))
+  timed("many short ellipses, and then a long one", () => {
+    axes.plan(ellipses, short + [[], ones], order: order).output_shape == ones
+  })
+
+  timed("a long ellipsis, many short ones, and one that disagrees", () => {
+    _ = axes.plan(ellipses, [ones] + short + [[2] + ones[1..]], order: order) catch e {
+      return e is :ellipsis_conflict(first, second) and first.input == 0 and second.input == count
+    }
+
+    false
+  })
+
   timed("deep parentheses", () => {
     axes.plan("{"(".repeat(count)}a{")".repeat(count)} -> a", [[7]], order: order).output_shape
       == [7]
