@@ -9,8 +9,8 @@ import ./src/errors
 import ./src/figures { cost_of, is_peak_of, stays_within }
 import ./src/layout
 import ./src/meaning {
-  are_only_sizes, are_right_sizes, is_in_two_arrays, is_real, no_sizes_fit, only_rearranges,
-  output_shape_of, shares_a_number,
+  are_only_sizes, are_right_sizes, is_first_disagreement, is_in_two_arrays, is_real, no_sizes_fit,
+  only_rearranges, output_shape_of, shares_a_number,
 }
 import ./src/numbers
 import ./src/orders
@@ -77,6 +77,11 @@ pub fn plan(
       and is_real(second, parsed, input_shapes, given)
   }
 
+  // Ellipses only conflict in sizes that line up, and the error shows the first two that do.
+  claim if fails :ellipsis_conflict(first, second) and syntax.parse(expression) returns parsed {
+    is_first_disagreement(first, second, parsed.inputs, input_shapes)
+  }
+
   // A call is never told that its sizes disagree when there are some that would have fitted.
   claim if fails :conflict(_, _) | :group_mismatch(_) | :uneven_split(_)
       and syntax.parse(expression) returns parsed {
@@ -94,7 +99,9 @@ pub fn plan(
   }
 
   // Nor does a plan sum or repeat when its expression asks for neither.
-  claim if succeeds and syntax.parse(expression) returns parsed and only_rearranges(parsed) {
+  claim if succeeds
+      and syntax.parse(expression) returns parsed
+      and only_rearranges(parsed, input_shapes) {
     has_no_sum_or_repeat(result.steps)
       and every shape in input_shapes { product(shape) == product(result.output_shape) }
   }

@@ -5,7 +5,10 @@ must only panic explicitly
 part layout_proofs
 
 import ./errors { EllipsisUse, Error, InputAxis, Source, WrongInputCount, WrongRank }
-import ./meaning { covered_sizes, has_name, is_bare_ellipsis, mentions }
+import ./meaning {
+  are_lined_up, covered_by, covered_in, disagree, has_name, is_bare_ellipsis, is_end_of,
+  is_first_disagreement, is_real_ellipsis, longest_before, longest_covered, mentions,
+}
 import ./syntax { Expression, Item, Pattern, Term, has_one_ellipsis_at_most }
 
 // An axis that's never split any further.
@@ -32,6 +35,11 @@ pub fn lay_out(expression: Expression, shapes: [List<Int>], given: [(Str, Int)])
   claim if succeeds { has_every_equation(result, expression, shapes, given) }
   claim if succeeds { has_only_true_equations(result, expression, shapes, given) }
   claim if succeeds { names_match(expression, given) }
+  claim if succeeds { are_lined_up(expression.inputs, shapes) }
+  claim if fails :ellipsis_conflict(first, second) {
+    is_first_disagreement(first, second, expression.inputs, shapes)
+  }
+
   claim never fails :conflict(_, _) | :group_mismatch(_) | :uneven_split(_)
   claim never fails :shared_number(_, _, _) | :over_limit(_)
 
@@ -163,17 +171,43 @@ fn groups_of(item: Item, ellipsis_rank: Size) -> List<Group> {
 fn ellipsis_ranks(patterns: [Pattern], shapes: [List<Int>]) -> List<Size> fails Error {
   proved require patterns.size == shapes.size
   claim succeeds or fails :wrong_rank(_) | :ellipsis_conflict(_, _)
+  claim if fails :ellipsis_conflict(first, second) {
+    is_first_disagreement(first, second, patterns, shapes)
+  }
+
+  claim if succeeds { are_lined_up(patterns, shapes) }
   claim if succeeds {
-    (result.max() else 0) == covered_sizes(patterns, shapes).size
+    (result.max() else 0) == longest_covered(patterns, shapes).size
   }
 
   claim if succeeds {
-    result.size == patterns.size
-      and every input, rank in result { shapes[input].size == rank_of(patterns[input].items, rank) }
+    result.size == patterns.size and every input, rank in result {
+      rank == covered_in(input, patterns, shapes).size
+        and shapes[input].size == rank_of(patterns[input].items, rank)
+    }
   }
 
   var ranks = List<Size>(), earlier = List<EllipsisUse>(), longest = List<Int>()
   for input, pattern in patterns {
+    invariant longest == covered_in(longest_before(input, patterns, shapes), patterns, shapes)
+    invariant every done in 0..input { is_end_of(covered_in(done, patterns, shapes), longest) }
+    invariant ranks.size == input and every done, rank in ranks {
+      rank == covered_in(done, patterns, shapes).size
+        and shapes[done].size == rank_of(patterns[done].items, rank)
+    }
+
+    invariant every use in earlier {
+      use.input < input and is_real_ellipsis(use, patterns, shapes)
+    }
+
+    invariant every i, use in earlier {
+      every j in 0..i { earlier[j].input < use.input }
+    }
+
+    invariant every done in 0..input {
+      covered_in(done, patterns, shapes).is_empty() or any use in earlier { use.input == done }
+    }
+
     found = ellipsis_use(input, pattern, shapes[input])
     ranks.push(found?.sizes.size else 0)
     use = found else continue
@@ -192,7 +226,11 @@ fn ellipsis_ranks(patterns: [Pattern], shapes: [List<Int>]) -> List<Size> fails 
   ranks
 }
 
-fn line_up(a: [Int], b: [Int]) -> Bool { a.ends_with(b) or b.ends_with(a) }
+fn line_up(a: [Int], b: [Int]) -> Bool {
+  claim result == (not disagree(a, b))
+
+  a.ends_with(b) or b.ends_with(a)
+}
 
 fn ellipsis_use(input: Size, pattern: Pattern, shape: [Int]) -> EllipsisUse? fails Error {
   claim if succeeds {
@@ -201,6 +239,12 @@ fn ellipsis_use(input: Size, pattern: Pattern, shape: [Int]) -> EllipsisUse? fai
 
   claim if succeeds {
     shape.size == rank_of(pattern.items, result?.sizes.size else 0)
+  }
+
+  claim if succeeds and result is some(use) {
+    use.input == input
+      and use.sizes == covered_by(pattern.items, shape)
+      and any item in pattern.items { is_bare_ellipsis(item) and item.span == use.span }
   }
 
   at = pattern.items.find_where(item => item.is_ellipsis())

@@ -8,7 +8,7 @@ pub spec fn term_axes(term: Term, ellipsis_rank: Size) -> [Axis] {
     :name(name) => [:name(name)]
     :number(1) => []
     :number(size) => [:number(size, term.span.start)]
-    :ellipsis => range_list(0, ellipsis_rank).map(index => Axis.ellipsis(index))
+    :ellipsis => range_list(0, ellipsis_rank).map(index => Axis.ellipsis(ellipsis_rank - 1 - index))
   }
 }
 
@@ -32,10 +32,11 @@ spec fn rank_of(items: [Item], ellipsis_rank: Int) -> Int {
 
 // Whether each array has the groups that its pattern describes.
 pub spec fn has_groups_of(layout: Layout, expression: Expression, shapes: [List<Int>]) -> Bool {
-  rank = covered_sizes(expression.inputs, shapes).size
+  longest = longest_covered(expression.inputs, shapes).size
   layout.inputs.size == expression.inputs.size
-    and layout.output == pattern_groups(expression.output.items, rank)
+    and layout.output == pattern_groups(expression.output.items, longest)
     and every input, groups in layout.inputs {
+      rank = covered_in(input, expression.inputs, shapes).size
       groups == pattern_groups(expression.inputs[input].items, rank)
     }
 }
@@ -94,8 +95,7 @@ pub spec fn has_only_true_equations(
   shapes: [List<Int>],
   given: [(Str, Int)],
 ) -> Bool {
-  rank = covered_sizes(expression.inputs, shapes).size
-  every each in layout.equations { is_true(each, expression.inputs, shapes, given, rank) }
+  every each in layout.equations { is_true(each, expression.inputs, shapes, given) }
 }
 
 pub spec fn is_true(
@@ -103,11 +103,11 @@ pub spec fn is_true(
   inputs: [Pattern],
   shapes: [List<Int>],
   given: [(Str, Int)],
-  ellipsis_rank: Size,
 ) -> Bool {
   :input(place) = each.source else return is_true_of_any_shape(each, given)
   pattern = inputs.get(place.input) else return false
   shape = shapes.get(place.input) else return false
+  ellipsis_rank = covered_by(pattern.items, shape).size
   group = pattern_groups(pattern.items, ellipsis_rank).get(place.axis) else return false
   describes(each, place.input, place.axis, group, pattern.items, shape, ellipsis_rank)
 }

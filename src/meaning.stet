@@ -1,23 +1,25 @@
 // What an expression says about sizes and shapes, for the claims of `plan`. It's worded from the
 // notation alone, and calls none of the code that it judges.
 
-import ./errors { Span, Use }
+import ./errors { EllipsisUse, Span, Use }
 import ./shapes { product }
 import ./syntax { Expression, Item, Pattern, Term, Word }
 
 // Whether there's one size for each name in the expression, and these agree with every given size
-// and give every input its shape.
+// and give every input its shape, with the ellipses lined up.
 pub spec fn are_right_sizes(
   sizes: Map<Text, Int>,
   expression: Expression,
   shapes: [List<Int>],
   given: [(Str, Int)],
 ) -> Bool {
-  covered = covered_sizes(expression.inputs, shapes)
   (every name: Text { sizes.has(name) == has_name(expression, name) })
     and (every (name, size) in given { sizes.get(name) == size })
     and expression.inputs.size == shapes.size
-    and every at, input in expression.inputs { shape_of(input.items, sizes, covered) == shapes[at] }
+    and are_lined_up(expression.inputs, shapes)
+    and every at, input in expression.inputs {
+      shape_of(input.items, sizes, covered_by(input.items, shapes[at])) == shapes[at]
+    }
 }
 
 // Whether no other size for any name would have been right.
@@ -43,7 +45,7 @@ pub spec fn output_shape_of(
   sizes: Map<Text, Int>,
   shapes: [List<Int>],
 ) -> [Int] {
-  shape_of(expression.output.items, sizes, covered_sizes(expression.inputs, shapes))
+  shape_of(expression.output.items, sizes, longest_covered(expression.inputs, shapes))
 }
 
 // The shape that a pattern describes, when its names and its ellipsis have these sizes.
@@ -67,15 +69,80 @@ pub spec fn word_size(word: Word, sizes: Map<Text, Int>, covered: [Int]) -> Int 
   }
 }
 
-// The sizes of the axes that the ellipsis stands for, in the first input that has one.
-pub spec fn covered_sizes(inputs: [Pattern], shapes: [List<Int>]) -> [Int] {
-  input =
-    inputs.find_where(pattern => pattern.items.any(item => is_bare_ellipsis(item))) else return []
-  items = inputs[input].items
-  shape = shapes.get(input) else return []
+// The sizes of the axes that a pattern's ellipsis covers, in an array of this shape.
+pub spec fn covered_by(items: [Item], shape: [Int]) -> [Int] {
   start = items.find_where(item => is_bare_ellipsis(item)) else return []
   end = shape.size - (items.size - start - 1)
   if start <= end { shape[start..end] } else { [] }
+}
+
+pub spec fn covered_in(input: Int, inputs: [Pattern], shapes: [List<Int>]) -> [Int] {
+  pattern = inputs.get(input) else return []
+  shape = shapes.get(input) else return []
+  covered_by(pattern.items, shape)
+}
+
+// The sizes that the longest ellipsis covers, which are those of the output's.
+pub spec fn longest_covered(inputs: [Pattern], shapes: [List<Int>]) -> [Int] {
+  covered_in(longest_before(inputs.size, inputs, shapes), inputs, shapes)
+}
+
+// Which of the first `count` inputs has the longest ellipsis, or -1 if none covers an axis.
+pub spec fn longest_before(count: Int, inputs: [Pattern], shapes: [List<Int>]) -> Int {
+  decreases max(count, 0)
+  claim -1 <= result < max(count, 0)
+
+  if count <= 0 { return -1 }
+  earlier = longest_before(count - 1, inputs, shapes)
+  is_longer = covered_in(count - 1, inputs, shapes).size > covered_in(earlier, inputs, shapes).size
+  if is_longer { count - 1 } else { earlier }
+}
+
+// Whether each input's ellipsis covers the last few sizes of the longest.
+pub spec fn are_lined_up(inputs: [Pattern], shapes: [List<Int>]) -> Bool {
+  every input in 0..inputs.size {
+    is_end_of(covered_in(input, inputs, shapes), longest_covered(inputs, shapes))
+  }
+}
+
+pub spec fn is_end_of(part: [Int], whole: [Int]) -> Bool {
+  part.size <= whole.size and not disagree(part, whole)
+}
+
+// Whether two axes that line up from the right have different sizes.
+pub spec fn disagree(a: [Int], b: [Int]) -> Bool {
+  any index in 0..min(a.size, b.size) { from_end(a, index) != from_end(b, index) }
+}
+
+pub spec fn from_end(sizes: [Int], index: Int) -> Int { sizes.get(sizes.size - 1 - index) else 1 }
+
+// Whether `second` is the leftmost ellipsis that disagrees with an earlier one, and `first` is the
+// leftmost that it disagrees with.
+pub spec fn is_first_disagreement(
+  first: EllipsisUse,
+  second: EllipsisUse,
+  inputs: [Pattern],
+  shapes: [List<Int>],
+) -> Bool {
+  is_real_ellipsis(first, inputs, shapes)
+    and is_real_ellipsis(second, inputs, shapes)
+    and first.input < second.input
+    and disagree(first.sizes, second.sizes)
+    and (every input in 0..first.input {
+      not disagree(covered_in(input, inputs, shapes), second.sizes)
+    })
+    and every later in 0..second.input {
+      every input in 0..later {
+        not disagree(covered_in(input, inputs, shapes), covered_in(later, inputs, shapes))
+      }
+    }
+}
+
+// Whether the use points to its input's ellipsis, and has all the sizes that that covers.
+pub spec fn is_real_ellipsis(use: EllipsisUse, inputs: [Pattern], shapes: [List<Int>]) -> Bool {
+  pattern = inputs.get(use.input) else return false
+  use.sizes == covered_in(use.input, inputs, shapes)
+    and any item in pattern.items { is_bare_ellipsis(item) and item.span == use.span }
 }
 
 pub spec fn is_bare_ellipsis(item: Item) -> Bool {
@@ -94,11 +161,13 @@ pub spec fn has_name(expression: Expression, name: Text) -> Bool {
 }
 
 // Whether the expression asks for no sum and no repeat, because every input has just the axes that
-// the output has.
-pub spec fn only_rearranges(expression: Expression) -> Bool {
-  every input in expression.inputs {
+// the output has. One with a shorter ellipsis lacks some.
+pub spec fn only_rearranges(expression: Expression, shapes: [List<Int>]) -> Bool {
+  every at, input in expression.inputs {
     is_within(input.items, expression.output.items)
       and is_within(expression.output.items, input.items)
+      and covered_in(at, expression.inputs, shapes).size
+        == longest_covered(expression.inputs, shapes).size
   }
 }
 
@@ -124,7 +193,7 @@ pub spec fn is_real(
     :input(place) => {
       pattern = expression.inputs.get(place.input) else return false
       shape = shapes.get(place.input) else return false
-      covered = covered_sizes(expression.inputs, shapes)
+      covered = covered_by(pattern.items, shape)
       shape.get(place.axis) == use.size
         and is_whole_axis(use.name, pattern.items, place.axis, covered)
         and any item in pattern.items {

@@ -7,9 +7,9 @@ import ./layout {
   term_axes,
 }
 import ./meaning {
-  are_only_sizes, are_right_sizes, covered_sizes, group_size, has_name, is_bare_ellipsis, is_real,
-  is_whole_axis, is_within, only_rearranges, mentions, no_sizes_fit, output_shape_of, shape_of,
-  word_size,
+  are_lined_up, are_only_sizes, are_right_sizes, covered_in, from_end, group_size, has_name,
+  is_bare_ellipsis, is_real, is_whole_axis, is_within, longest_before, longest_covered,
+  only_rearranges, mentions, no_sizes_fit, output_shape_of, shape_of, word_size,
 }
 import ./planner { has_same_axes, keeps_every_axis }
 import ./shapes { last_factor_is_forced, product, product_of_join }
@@ -31,6 +31,7 @@ pub spec fn is_solution(
     and has_every_equation(layout, expression, shapes, given)
     and has_only_true_equations(layout, expression, shapes, given)
     and names_match(expression, given)
+    and are_lined_up(expression.inputs, shapes)
     and (every equation in layout.equations { satisfies(solution, equation) })
     and is_derived(solution.entry_list(), layout.equations)
 }
@@ -47,14 +48,18 @@ pub proof fn sizes_are_right(
   claim are_right_sizes(sizes, expression, shapes, given)
   claim solved_shape(layout.output, solution) == output_shape_of(expression, sizes, shapes)
 
-  covered = covered_sizes(expression.inputs, shapes)
-  ellipsis_is_solved(expression, shapes, given, layout, solution)
+  covered = longest_covered(expression.inputs, shapes)
   prove every at, input in expression.inputs {
-    shape_of(input.items, sizes, covered) == shapes[at]
+    shape_of(input.items, sizes, covered_in(at, expression.inputs, shapes)) == shapes[at]
   } by {
+    ellipsis_is_solved(expression, shapes, given, layout, solution, at)
     numbers_are_solved(input.items, layout.equations, solution)
-    solved_shape_is_written(input.items, solution, sizes, covered)
+    solved_shape_is_written(input.items, solution, sizes, covered_in(at, expression.inputs, shapes))
   }
+
+  // The output's ellipsis is the longest of theirs.
+  longest = longest_before(expression.inputs.size, expression.inputs, shapes)
+  ellipsis_is_solved(expression, shapes, given, layout, solution, longest)
 
   // The output's numbers have their sizes too.
   numbers_are_solved(expression.output.items, layout.equations, solution)
@@ -88,8 +93,8 @@ proof fn name_is_solved(
   require is_solution(expression, shapes, given, layout, solution), has_name(expression, name)
   claim solution.has(:name(name))
 
-  rank = covered_sizes(expression.inputs, shapes).size
   if expression.inputs.find_where(input => mentions(input.items, :name(name))) is some(at) {
+    rank = covered_in(at, expression.inputs, shapes).size
     axes_of_groups(expression.inputs[at].items, rank, :name(name))
     prove any group in layout.inputs[at] { group.has(:name(name)) }
   }
@@ -106,9 +111,9 @@ proof fn solved_name_is_written(
   require is_solution(expression, shapes, given, layout, solution), solution.has(:name(name))
   claim has_name(expression, name)
 
-  rank = covered_sizes(expression.inputs, shapes).size
   equation = layout.equations.first_where(each => each.axes.has(:name(name))) else return
   if equation.source is :input(place) {
+    rank = covered_in(place.input, expression.inputs, shapes).size
     axes_of_groups(expression.inputs[place.input].items, rank, :name(name))
   }
 }
@@ -143,7 +148,7 @@ proof fn axes_of_item(item: Item, rank: Size, axis: Axis) {
     term_axes(term, rank).has(axis) == is_axis_of(term, rank, axis)
   } by {
     if term.word is :ellipsis and axis is :ellipsis(index) and index < rank {
-      prove term_axes(term, rank)[index] == axis
+      prove term_axes(term, rank)[rank - 1 - index] == axis
     }
   }
 }
@@ -161,8 +166,9 @@ spec fn has_solved_numbers(terms: [Term], solution: Sizes) -> Bool {
 }
 
 spec fn has_solved_ellipsis(covered: [Int], solution: Sizes) -> Bool {
-  Size.of(covered.size) is not none
-    and every index, size in covered { solution.get(:ellipsis(index))?.size == size }
+  Size.of(covered.size) is not none and every index in 0..covered.size {
+    solution.get(:ellipsis(index))?.size == from_end(covered, index)
+  }
 }
 
 proof fn numbers_are_solved(items: [Item], equations: [Equation], solution: Sizes) {
@@ -177,24 +183,25 @@ proof fn ellipsis_is_solved(
   given: [(Str, Int)],
   layout: Layout,
   solution: Sizes,
+  input: Int,
 ) {
   require is_solution(expression, shapes, given, layout, solution)
-  claim has_solved_ellipsis(covered_sizes(expression.inputs, shapes), solution)
+  claim has_solved_ellipsis(covered_in(input, expression.inputs, shapes), solution)
 
-  covered = covered_sizes(expression.inputs, shapes)
-  input = expression.inputs.find_where(pattern => pattern.items.any(item => is_bare_ellipsis(item)))
-    else return
-  items = expression.inputs[input].items
-  start = items.find_where(item => is_bare_ellipsis(item)) else return
-  prove every index, size in covered { solution.get(:ellipsis(index))?.size == size } by {
-    place_of_ellipsis(items, covered.size, start, index)
-    lone_axis_is_solved(:ellipsis(index), size, layout.equations, solution)
+  covered = covered_in(input, expression.inputs, shapes)
+  pattern = expression.inputs.get(input) else return
+  start = pattern.items.find_where(item => is_bare_ellipsis(item)) else return
+  prove every index in 0..covered.size {
+    solution.get(:ellipsis(index))?.size == from_end(covered, index)
+  } by {
+    place_of_ellipsis(pattern.items, covered.size, start, index)
+    lone_axis_is_solved(:ellipsis(index), from_end(covered, index), layout.equations, solution)
   }
 }
 
 proof fn place_of_ellipsis(items: [Item], rank: Size, start: Int, index: Size) {
   require items.find_where(item => is_bare_ellipsis(item)) == start, index < rank
-  claim pattern_groups(items, rank).get(start + index) == [Axis.ellipsis(index)]
+  claim pattern_groups(items, rank).get(start + rank - 1 - index) == [Axis.ellipsis(index)]
 
   before = items[..items.size - 1]
   prove pattern_groups(items, rank)
@@ -210,7 +217,7 @@ spec fn agrees(
   covered: [Int],
 ) -> Bool {
   Size.of(covered.size) is not none
-    and (every index, size in covered { size_of(:ellipsis(index)) == size })
+    and (every index in 0..covered.size { size_of(:ellipsis(index)) == from_end(covered, index) })
     and every term in terms {
       match term.word {
         :name(name) => size_of(:name(name)) == (sizes.get(name) else 1)
@@ -288,7 +295,7 @@ pub proof fn no_other_sizes_fit(
   claim are_only_sizes(sizes, expression, shapes, given)
 
   sizes_are_right(expression, shapes, given, layout, solution, sizes)
-  covered = covered_sizes(expression.inputs, shapes)
+  covered = longest_covered(expression.inputs, shapes)
   prove every other: Map<Text, Int> {
     if are_right_sizes(other, expression, shapes, given) {
       every name, size in sizes { other.get(name) == size }
@@ -310,11 +317,11 @@ pub proof fn no_sizes_fit_if_unsolvable(
   given: [(Str, Int)],
   layout: Layout,
 ) {
-  require Size.of(covered_sizes(expression.inputs, shapes).size) is not none
+  require Size.of(longest_covered(expression.inputs, shapes).size) is not none
   require has_only_true_equations(layout, expression, shapes, given)
   claim if is_unsolvable(layout.equations) { no_sizes_fit(expression, shapes, given) }
 
-  covered = covered_sizes(expression.inputs, shapes)
+  covered = longest_covered(expression.inputs, shapes)
   prove every sizes: Map<Text, Int> {
     if are_right_sizes(sizes, expression, shapes, given) { not is_unsolvable(layout.equations) }
   } by {
@@ -330,7 +337,7 @@ proof fn right_sizes_meet_equations(
   layout: Layout,
   sizes: Map<Text, Int>,
 ) {
-  spec covered = covered_sizes(expression.inputs, shapes)
+  spec covered = longest_covered(expression.inputs, shapes)
 
   require Size.of(covered.size) is not none
   require has_only_true_equations(layout, expression, shapes, given)
@@ -344,7 +351,7 @@ proof fn right_sizes_meet_equations(
         expression.inputs[place.input].items,
         axis => axis_size(axis, sizes, covered),
         sizes,
-        covered,
+        covered_in(place.input, expression.inputs, shapes),
       )
     }
   }
@@ -386,12 +393,12 @@ pub proof fn rearranging_keeps_every_axis(
   shapes: [List<Int>],
   layout: Layout,
 ) {
-  require Size.of(covered_sizes(expression.inputs, shapes).size) is not none
+  require Size.of(longest_covered(expression.inputs, shapes).size) is not none
   require has_groups_of(layout, expression, shapes)
-  claim if only_rearranges(expression) { keeps_every_axis(layout) }
+  claim if only_rearranges(expression, shapes) { keeps_every_axis(layout) }
 
-  if not only_rearranges(expression) { return }
-  rank = covered_sizes(expression.inputs, shapes).size
+  if not only_rearranges(expression, shapes) { return }
+  rank = longest_covered(expression.inputs, shapes).size
   prove every at, groups in layout.inputs {
     has_same_axes(groups.flat_map(group => group), layout.output.flat_map(group => group))
   } by {
@@ -423,13 +430,13 @@ pub proof fn stated_uses_are_real(
   given: [(Str, Int)],
   layout: Layout,
 ) {
-  require Size.of(covered_sizes(expression.inputs, shapes).size) is not none
+  require Size.of(longest_covered(expression.inputs, shapes).size) is not none
   require has_only_true_equations(layout, expression, shapes, given)
   claim every use: Use {
     if is_stated(:name(use.name), use, layout.equations) { is_real(use, expression, shapes, given) }
   } by {
     if use.source is :input(place) {
-      covered = covered_sizes(expression.inputs, shapes)
+      covered = covered_in(place.input, expression.inputs, shapes)
       lone_name_is_whole_axis(use.name, expression.inputs[place.input].items, place.axis, covered)
     }
   }

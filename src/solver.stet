@@ -6,6 +6,7 @@ part solver_proofs
 
 import ./errors { BadGroup, Error, Use }
 import ./layout { Axis, Equation }
+import ./meaning { from_end }
 import ./shapes { element_count, product, split }
 
 pub type Sizes = Map<Axis, Use>
@@ -77,7 +78,7 @@ pub fn solve(equations: [Equation]) -> Sizes fails Error {
     is_unsolvable(equations)
   }
 
-  claim never fails :shared_number(_, _, _) | :over_limit(_)
+  claim never fails :shared_number(_, _, _) | :over_limit(_) | :ellipsis_conflict(_, _)
 
   // Lone axes go first, so that a conflict between two of them isn't blamed on a group.
   ordered = equations.sorted_by(equation => equation.axes.size > 1)

@@ -2,14 +2,14 @@
 
 part of solver
 
-// Any sizes that someone might try for the names, and for the axes that the ellipsis covers.
+// Any sizes that someone might try for the names, and for the longest ellipsis's axes.
 pub data Guess { named: Map<Text, Int>, covered: List<Int> }
 
 pub spec fn axis_size(axis: Axis, sizes: Map<Text, Int>, covered: [Int]) -> Int {
   match axis {
     :name(name) => sizes.get(name) else 1
     :number(size, _) => size
-    :ellipsis(index) => covered.get(index) else 1
+    :ellipsis(index) => from_end(covered, index)
   }
 }
 
