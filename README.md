@@ -13,6 +13,10 @@ fn main() {
   Console.print("w is {plan.sizes["w"]}, and the output is {plan.output_shape}")
   for step in plan.steps { Console.print("{step}") }
 
+  // One matrix of weights serves a whole batch, since its ellipsis may cover fewer axes.
+  layer = axes.plan("... i j, ... j k -> ... i k", [[32, 197, 768], [768, 3072]])
+  Console.print("the layer's output is {layer.output_shape}")
+
   // With several inputs, you can ask for the cheapest order, and limit the size of any one array.
   shapes: List<List<Int>> = [[2000, 2000], [2000, 2000], [2000]]
   quick = axes.plan("i j, j k, k -> i", shapes, limit: 5_000_000, order: :cheapest)
@@ -26,6 +30,7 @@ fn main() {
 w is 5, and the output is [8, 3, 4, 5]
 array 0: reshape to [8, 4, 5, 3]
 array 0: transpose([0, 3, 1, 2]) to [8, 3, 4, 5]
+the layer's output is [32, 197, 3072]
 8000000 multiplications, and at most 4000000 elements in an array
 mid is 3 in axis 1 of input 0, but 4 in axis 0 of input 1
   row mid, mid col -> row col
@@ -46,6 +51,7 @@ A failure is an `axes.Error`, with a case for each kind of fault (src/errors.ste
 | `(h 2) w -> h (w 3)` | A number is an axis with no name, so an input's is summed and the output's is repeated. Two arrays can't share a number other than 1, so `h w 3 -> 3 h w` gets a `shared_number` error. To move or share an axis, name it. |
 | `h w -> h 1 w ()` | `1` and `()` add or drop an axis of size 1. |
 | `i j, j k -> i k` | Several inputs are multiplied, as in einsum. |
+| `... i j, ... j k -> ... i k` | Ellipses line up from the right, and the output's is the longest. An input with a shorter one lacks the leading axes, as it might lack a named one. So [8, 5] goes with [5] or [], but not with [8]. Nor does it go with [1], since a size of 1 isn't stretched. |
 
 Names that only look alike, such as Latin `a` and Cyrillic `а`, or the micro sign `µ` and Greek `μ`, are two axes. Nothing warns you, and each is summed if the output lacks it.
 
@@ -74,13 +80,15 @@ To bound the peak in either order, pass a limit, as in `axes.plan(expression, sh
 ## What's proved
 These start from the expression as the parser read it. src/meaning.stet says what the notation means, and the claims are on `plan` in axes.stet, and in proved.stet. They hold for either order and any limit.
 
-- **A name has one size everywhere.** `plan.sizes` has just the expression's names. With those sizes, and the same sizes for every ellipsis, each input's pattern gives its shape, each given size is met, and the output's pattern gives `plan.output_shape`.
+- **A name has one size everywhere.** `plan.sizes` has just the expression's names. With those sizes, each input's pattern gives its shape, each given size is met, and the output's pattern gives `plan.output_shape`.
+- **A plan's ellipses line up.** Each input's covers the last few sizes of the longest, or none, and the output's covers them all.
 - **No size is guessed.** No other sizes for the names would have fitted. `solve` (src/solver.stet) also claims that each comes from a place where it was the only unknown.
 - **Sizes are only said to disagree when they do.** After a `conflict`, a `group_mismatch` or an `uneven_split`, there are no sizes for the names that would have fitted.
 - **A `conflict` error is true.** Its two uses have the same name and different sizes. Each is a given size, or the size of an input's axis that the name stands for on its own, with the span of a part of that input's pattern that has the name.
+- **An `ellipsis_conflict` error is true.** It has all the sizes that two inputs' ellipses cover, and they differ in an axis that lines up, not just in length. Its second input is the leftmost that disagrees with an earlier one, and its first is the leftmost that the second disagrees with.
 - **Two arrays never share a number in a plan.** An expression gets a `shared_number` error just when a number other than 1 is in two of its arrays, whatever the shapes and the given sizes.
 - **A `shared_number` error is true.** The bytes that you wrote at both of its places read as its number, which isn't 1, and the first is in an earlier array than the second. How the parser divides the text into arrays and words is only tested.
-- **No element is lost or invented.** A plan with no `sum`, `matmul` or `repeat` has as many elements in its output as in each input. A plan has none of those steps if every input has just the output's names, all or none of the arrays have an ellipsis, and the only number is 1.
+- **No element is lost or invented.** A plan with no `sum`, `matmul` or `repeat` has as many elements in its output as in each input. A plan has none of those steps if every input has just the output's names, all or none of the arrays have an ellipsis, the inputs' ellipses are equally long, and the only number is 1.
 - **The cost and the peak are those of the steps,** exactly.
 - **No array has more elements than your limit,** whether it's an input or a step's result.
 - **Asking for the cheapest order is never worse.** If left to right gets a plan, the cheapest order isn't refused under the same limit, and costs no more. That it's the cheapest of all is only tested.
@@ -96,6 +104,7 @@ None of that says when a plan is found, that the other errors are true, or which
 | What | Where |
 |-|-|
 | A plan is found whenever the sizes can be found one at a time, and its steps put each element in its place | tests/model.tests compares 3,000 random expressions with a direct evaluation, in both orders |
+| A shorter ellipsis gives the output that copying its input along the missing axes would | tests/model.tests makes those copies for random calls, in both orders |
 | With up to ten inputs, the cheapest order has the least cost and then the least peak, left to right wins a tie, `needed` is the smallest limit, and a call is only `too_large` if every order is | tests/every_order.tests tries every order of 9,640 random calls with up to six inputs. For seven to ten, it checks that reversing the inputs changes neither figure |
 | With more, a chain is taken from its vector's end, `needed` works, and the elements are those of left to right | tests/many_inputs.tests |
 | Parsing, and the errors for a wrong expression, rank or name | src/syntax.tests, and tests/mistakes.tests, which makes one mistake in a random expression |
@@ -105,4 +114,4 @@ None of that says when a plan is found, that the other errors are true, or which
 | Planning doesn't panic, and `too_large` is only for a count that doesn't fit | All of those, and tests/huge_sizes.tests |
 | Planning stays fast | test/large.stet, in both orders, with 100,000 axes in a few inputs, or 100,000 inputs with a few axes in use at once. With many of both, a plan grows with their product. The cheapest order always plans left to right too, to compare them |
 
-The random expressions (tests/cases.tests) have up to six inputs, five names and four numbers, with ellipses and nested parentheses.
+The random expressions (tests/cases.tests) have up to six inputs, five names and four numbers, with ellipses of different lengths and nested parentheses.
