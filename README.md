@@ -73,32 +73,40 @@ Put the inputs in a list. Each step replaces `arrays[step.array]` with an array 
 
 Inputs are combined from left to right unless you pass `order: :cheapest`, which can save a great deal. At size 2,000, `i j, j k, k -> i` then costs 8 million and not 8 billion. Sizes, the output's shape and its elements are the same in every order, but floating-point results may round differently.
 - With up to ten inputs, you get the least cost of any order whose arrays fit in an Int and in your limit, and of those the least peak.
-- With more than ten, you may not get the cheapest. A quick search finds one order, starting from the smallest array, and you get the better of that and left to right. An `over_limit` error's `needed` then works, but a smaller limit might suit an order that wasn't tried.
+- With more than ten, you may not get the cheapest. A quick search finds one order, starting from the smallest array, and you get the better of that and left to right. An `over_limit` error's `needed` then works, but a smaller limit might suit an order that wasn't tried. Such an order might also fit when you get a `too_large` error.
 
 To bound the peak in either order, pass a limit, as in `axes.plan(expression, shapes, limit: 1_000_000)`. If that's all that prevents a plan, you get an `over_limit` error, with your `limit` and the smallest one that's `needed`.
 
 ## What's proved
-These start from the expression as the parser read it. src/meaning.stet says what the notation means, and the claims are on `plan` in axes.stet, and in proved.stet. They hold for either order and any limit.
+The proofs are about a plan's sizes, shapes, cost and peak, and some of the errors. They leave out these, which are only tested:
+- That the steps put the right value in each place of the output.
+- That a good call gets a plan, and that planning never panics.
+- That your text is read correctly. The rules below start from the arrays, words and places that the parser found.
+- The errors that aren't named below, which error a call with several faults gets, and every error's message and underlines.
 
+These rules are proved for either order and any limit. The claims are on `plan` in axes.stet and in proved.stet, and src/meaning.stet says what the notation means.
+
+### Plans
 - **A name has one size everywhere.** `plan.sizes` has just the expression's names. With those sizes, each input's pattern gives its shape, each given size is met, and the output's pattern gives `plan.output_shape`.
-- **A plan's ellipses line up.** Each input's covers the last few sizes of the longest, or none, and the output's covers them all.
-- **No size is guessed.** No other sizes for the names would have fitted. `solve` (src/solver.stet) also claims that each comes from a place where it was the only unknown.
-- **Sizes are only said to disagree when they do.** After a `conflict`, a `group_mismatch` or an `uneven_split`, there are no sizes for the names that would have fitted.
-- **A `conflict` error is true.** Its two uses have the same name and different sizes. Each is a given size, or the size of an input's axis that the name stands for on its own, with the span of a part of that input's pattern that has the name.
-- **An `ellipsis_conflict` error is true.** It has all the sizes that two inputs' ellipses cover, and they differ in an axis that lines up, not just in length. Its second input is the leftmost that disagrees with an earlier one, and its first is the leftmost that the second disagrees with.
-- **Two arrays never share a number in a plan.** An expression gets a `shared_number` error just when a number other than 1 is in two of its arrays, whatever the shapes and the given sizes.
-- **A `shared_number` error is true.** The bytes that you wrote at both of its places read as its number, which isn't 1, and the first is in an earlier array than the second. How the parser divides the text into arrays and words is only tested.
-- **No element is lost or invented.** A plan with no `sum`, `matmul` or `repeat` has as many elements in its output as in each input. A plan has none of those steps if every input has just the output's names, all or none of the arrays have an ellipsis, the inputs' ellipses are equally long, and the only number is 1.
-- **The cost and the peak are those of the steps,** exactly.
+- **The ellipses' sizes line up.** Each input's ellipsis covers the last few sizes of the longest, or none. If the output has an ellipsis, it covers them all.
+- **No size is guessed.** No other sizes for the names would have fitted, and each comes from a place where it was the only unknown (`solve` in src/solver.stet).
+- **Nothing is summed or repeated unless you ask.** A plan has no `sum`, `matmul` or `repeat` if every input has just the output's axes, counting those in an ellipsis, and the expression has no number but 1.
+- **The cost and the peak are exactly those of the steps.** No cost or count of elements wraps around.
 - **No array has more elements than your limit,** whether it's an input or a step's result.
-- **Asking for the cheapest order is never worse.** If left to right gets a plan, the cheapest order isn't refused under the same limit, and costs no more. That it's the cheapest of all is only tested.
-- **An `over_limit` error gives your limit and a higher one.** From left to right, that's the smallest that gets a plan. For the cheapest order, that it works and is the smallest are only tested.
-- Element counts and costs are exact, and never wrap around.
-- No expression or shape makes planning loop forever.
+- **Asking for the cheapest order never costs more, or loses you a plan,** compared with left to right under the same limit. Its peak may be higher, so pass a limit if that matters. That it's the cheapest of all, with up to ten inputs, is only tested.
+- **Planning never loops forever.**
 
-None of that says when a plan is found, that the other errors are true, or which of those a bad call gets.
+### Errors
+- **Sizes are only said to disagree when they do.** After a `conflict`, a `group_mismatch` or an `uneven_split`, there are no sizes for the names that would have fitted.
+- **A `conflict` shows two real uses of one name, with different sizes.** Each is a size that you gave, or an input's axis that the name stands for on its own.
+- **An `ellipsis_conflict` shows two ellipses that really disagree.** It has all the sizes that each covers, and they differ in an axis that lines up, not just in length. Its second input is the leftmost that disagrees with an earlier one, and its first is the leftmost that the second disagrees with.
+- **Two arrays can't share a number other than 1.** If the text has no other fault, you get a `shared_number` error just when they do, whatever the shapes and the given sizes. You wrote that number at both of the error's places, and the first is in an earlier array than the second.
+- **An `over_limit` gives your limit and a higher one, `needed`.** From left to right, `needed` is the smallest limit that gets a plan. For the cheapest order, it's only tested that `needed` works, and that it's the smallest with up to ten inputs.
 
-**Checked on every call:** each step fits the arrays that it's applied to, every array but 0 is multiplied into another and then left alone, and the last step leaves the output's shape. A plan that failed this check would be a bug, and panics. The element count's proof rests on this check.
+### Checks and tests
+**Checked on every call,** before you get the plan. One that failed the check would be a bug, and panics.
+- **The steps fit together.** Each fits the arrays that it's applied to, every array but 0 is multiplied into another and then left alone, and the last step leaves the output's shape.
+- **A plan with no `sum`, `matmul` or `repeat` keeps the number of elements.** Its output has as many as each input. It's proved that the check ensures this.
 
 **Only tested:**
 | What | Where |
