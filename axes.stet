@@ -98,10 +98,8 @@ pub fn plan(
     every shape in input_shapes { product(shape) == product(result.output_shape) }
   }
 
-  // Nor does a plan sum or repeat when its expression asks for neither.
-  claim if succeeds
-      and syntax.parse(expression) returns parsed
-      and only_rearranges(parsed, input_shapes) {
+  // Nor does a plan sum or repeat when its expression asks for neither, whatever the shapes.
+  claim if succeeds and syntax.parse(expression) returns parsed and only_rearranges(parsed) {
     has_no_sum_or_repeat(result.steps)
       and every shape in input_shapes { product(shape) == product(result.output_shape) }
   }

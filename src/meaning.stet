@@ -161,13 +161,11 @@ pub spec fn has_name(expression: Expression, name: Text) -> Bool {
 }
 
 // Whether the expression asks for no sum and no repeat, because every input has just the axes that
-// the output has. One with a shorter ellipsis lacks some.
-pub spec fn only_rearranges(expression: Expression, shapes: [List<Int>]) -> Bool {
-  every at, input in expression.inputs {
+// the output has. An ellipsis counts as one axis, whatever it covers.
+pub spec fn only_rearranges(expression: Expression) -> Bool {
+  every input in expression.inputs {
     is_within(input.items, expression.output.items)
       and is_within(expression.output.items, input.items)
-      and covered_in(at, expression.inputs, shapes).size
-        == longest_covered(expression.inputs, shapes).size
   }
 }
 

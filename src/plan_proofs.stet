@@ -395,9 +395,9 @@ pub proof fn rearranging_keeps_every_axis(
 ) {
   require Size.of(longest_covered(expression.inputs, shapes).size) is not none
   require has_groups_of(layout, expression, shapes)
-  claim if only_rearranges(expression, shapes) { keeps_every_axis(layout) }
+  claim if only_rearranges(expression) { keeps_every_axis(layout) }
 
-  if not only_rearranges(expression, shapes) { return }
+  if not only_rearranges(expression) { return }
   rank = longest_covered(expression.inputs, shapes).size
   prove every at, groups in layout.inputs {
     has_same_axes(groups.flat_map(group => group), layout.output.flat_map(group => group))
