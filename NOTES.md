@@ -6,7 +6,7 @@ None.
 ## Rules that must always hold
 1. An axis name has one size everywhere, and a conflict shows me both uses.
 2. No size is guessed. A group is split only when at most one of its sizes is unknown and the division is exact.
-3. A plan without sums or repeats gives me as many elements as each input had. If my expression asks for neither, its plan has neither.
+3. A plan without sums or repeats gives me as many elements as each input had. If my expression asks for no sum or repeat, its plan has neither, whatever the shapes.
 4. Every step fits the array that it's applied to, and the last one leaves the output shape that I was told.
 5. Carrying out the steps puts each element where the expression says.
 6. A bad expression or shape gets an error, and never a crash or a number that has wrapped around.
@@ -30,9 +30,11 @@ None.
 - The arrow is required, and there's one output. An empty pattern is a scalar, so `a ->` sums everything.
 - An array has at most one ellipsis, and an input's can't be inside parentheses. The output may only have one if an input does.
 - Several inputs are multiplied, as in einsum, by the steps `multiply` and `matmul`. A `matmul` counts as a sum.
-- An axis that's only in the output is repeated, and its size has to be given or be written as a number. An input is also repeated along the axes that it lacks when it's multiplied with another, as in `i, j -> i j`. So an expression is only sure to have no sum or repeat if every input has just the output's axes.
+- An axis that's only in the output is repeated, and its size has to be given or be written as a number. An input is also repeated along the axes that it lacks when it's multiplied with another, as in `i, j -> i j`.
 - A size of 1 is never stretched to match another input. It conflicts with any other size, under a name or in an ellipsis.
-- Ellipses line up from the right, and the output's stands for the longest. An input with a shorter one lacks the leading axes, as it might lack a named one. So `..., ... -> ...` on [2, 3] and [3] means `a b, b -> a b`, and asks for a repeat as that does.
+- Ellipses line up from the right, and the output's stands for the longest. An input with a shorter one lacks the leading axes, as it might lack a named one.
+- An expression asks for no sum or repeat if every input is written with just the output's axes, counting an ellipsis as one and ignoring 1. It's then refused if an input's ellipsis lacks an axis whose size isn't 1, even one of size 0. So `..., ... -> ...` takes [1, 3] and [3], but not [2, 3] and [3].
+- The error for that repeat gives the leftmost such input, and then the leftmost with the longest ellipsis. Its places are their ellipses, from left to right. Ellipses that disagree are reported before it.
 - The error for ellipses that disagree gives all the sizes that each of the two covers. Its second input is the leftmost that disagrees with an earlier one, and its first is the leftmost that the second disagrees with.
 - A size may be 0, but not negative. A group of size 0 with a known axis of size 0 says nothing about its other axes, so their sizes have to come from elsewhere.
 - A group with two unknown sizes is refused, even if its size is 1.

@@ -59,6 +59,9 @@ pub type Error =
   // This name is only in the output, and no size was given for it.
   | missing_size(Text, Span)
   | ellipsis_conflict(EllipsisUse, EllipsisUse)
+  // The first ellipsis lacks an axis of the second, which is the longest. Its input would have to
+  // be repeated along that axis, and the expression asks for no sum or repeat.
+  | unasked_repeat(EllipsisUse, EllipsisUse)
   // Two uses of one name disagree about its size.
   | conflict(Use, Use)
   // All of a group's sizes are known, and they don't multiply to the input's size.
@@ -81,6 +84,11 @@ pub fn Error.spans(self) -> List<Span> {
     :wrong_rank(wrong) => [wrong.span]
     :negative_size(_, source) => source.spans()
     :ellipsis_conflict(first, second) => [first.span, second.span]
+    :unasked_repeat(short, longest) => if short.input < longest.input {
+      [short.span, longest.span]
+    } else {
+      [longest.span, short.span]
+    }
     :conflict(first, second) => first.source.spans() + second.source.spans()
     :group_mismatch(group) | :uneven_split(group) | :ambiguous_split(group) =>
       group.source.spans() + group.known.flat_map(use => use.source.spans())
@@ -154,8 +162,10 @@ pub Error is Shown {
       :negative_size(size, source) => "a size can't be negative, but there's {size} in {source}"
       :unused_size(name) => "a size was given for {printable(name)}, which isn't in the expression"
       :missing_size(name, _) => "{name} isn't in any input, so its size has to be given"
-      :ellipsis_conflict(first, second) =>
-        "... is {first.sizes} in input {first.input}, but {second.sizes} in input {second.input}"
+      :ellipsis_conflict(first, second) => contrast(first, second)
+      :unasked_repeat(short, longest) =>
+        "{contrast(short, longest)}, so a repeat of input {short.input} would be needed: "
+          + "to ask for one, name the axes that it lacks, as in \"b ..., ... -> b ...\""
       :conflict(first, second) =>
         "{first.name} is {first.size} in {first.source}, but {second.size} in {second.source}"
       :group_mismatch(group) => "{group.heading()}, which isn't {group.factors()}"
@@ -167,6 +177,10 @@ pub Error is Shown {
         "the limit on an array's elements is {over.limit}, but a plan needs {over.needed}"
     }
   }
+}
+
+fn contrast(first: EllipsisUse, second: EllipsisUse) -> Text {
+  "... is {first.sizes} in input {first.input}, but {second.sizes} in input {second.input}"
 }
 
 // A given name hasn't been through the parser, so it may hold anything.

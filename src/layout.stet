@@ -9,7 +9,7 @@ import ./meaning {
   are_lined_up, covered_by, covered_in, disagree, has_name, is_bare_ellipsis, is_end_of,
   is_first_disagreement, is_real_ellipsis, longest_before, longest_covered, mentions,
 }
-import ./syntax { Expression, Item, Pattern, Term, has_one_ellipsis_at_most }
+import ./syntax { Expression, Item, Pattern, Term, Word, has_one_ellipsis_at_most }
 
 // An axis that's never split any further.
 pub type Axis =
@@ -62,6 +62,7 @@ pub fn lay_out(expression: Expression, shapes: [List<Int>], given: [(Str, Int)])
     inputs.push(add_input(edit equations, input, pattern, shapes[input], ranks[input]))
   }
 
+  check_repeats(expression, shapes, ranks)
   longest = ranks.max() else 0
   output = expression.output.items.flat_map(item => groups_of(item, longest))
   Layout { inputs, output, equations }
@@ -261,6 +262,40 @@ fn ellipsis_use(input: Size, pattern: Pattern, shape: [Int]) -> EllipsisUse? fai
   start = try at
   end = start + shape.size - (pattern.items.size - 1)
   EllipsisUse { input, sizes: shape[start..end], span: pattern.items[start].span }
+}
+
+// Refuses an ellipsis that's too short for an expression that asks for no sum or repeat. Its input
+// has probably lost an axis by mistake.
+fn check_repeats(expression: Expression, shapes: [List<Int>], ranks: [Size]) fails Error {
+  at = ranks.find(ranks.max() else return) else panic("the largest is one of them")
+  longest = ellipsis_use(at, expression.inputs[at], shapes[at]) else return
+
+  // A reshape can add the axes of size 1 at the front.
+  leading_ones = longest.sizes.find_where(size => size != 1) else return
+  input = ranks.find_where(rank => rank < longest.sizes.size - leading_ones) else return
+  if asks_for_sum_or_repeat(expression) { return }
+
+  short = ellipsis_use(input, expression.inputs[input], shapes[input])
+    else panic("every array has an ellipsis")
+  fail :unasked_repeat(short, longest)
+}
+
+// A number is an axis that no other array has.
+fn asks_for_sum_or_repeat(expression: Expression) -> Bool {
+  in_output = axis_words(expression.output)
+  in_output.any(word => word is :number(_))
+    or expression.inputs.any(input => axis_words(input) != in_output)
+}
+
+fn axis_words(pattern: Pattern) -> Set<Word> {
+  var words = Set<Word>()
+  for item in pattern.items {
+    for term in item.terms {
+      if term.word is not :number(1) { words.add(term.word) }
+    }
+  }
+
+  words
 }
 
 // Refuses an output axis that has no size, and a size that has no axis. That's probably a

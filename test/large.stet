@@ -50,6 +50,18 @@ fn plan_in(order: Order) {
     false
   })
 
+  timed("a long ellipsis, and many short ones of which the last needs a repeat", () => {
+    _ = axes.plan(
+      ellipses,
+      [ones + [2]] + short.map(_ => List.filled(1, 2)) + [[]],
+      order: order,
+    ) catch e {
+      return e is :unasked_repeat(lacking, _) and lacking.input == count
+    }
+
+    false
+  })
+
   timed("deep parentheses", () => {
     axes.plan("{"(".repeat(count)}a{")".repeat(count)} -> a", [[7]], order: order).output_shape
       == [7]

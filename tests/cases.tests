@@ -30,7 +30,12 @@ pub const ellipsis = -1
 const most_inputs = 6
 const most_numbers = 4
 
-pub fn random_case(seed: u32, may_share_numbers: Bool = false) -> Case {
+// With `are_arrays_alike`, the arrays seldom differ in their axes, and nearly all have an ellipsis.
+pub fn random_case(
+  seed: u32,
+  may_share_numbers: Bool = false,
+  are_arrays_alike: Bool = false,
+) -> Case {
   var rng = random.new(seed)
   covered = List.filled_by(rng.below(3), at => names.size + at)
   var case = Case {
@@ -40,7 +45,12 @@ pub fn random_case(seed: u32, may_share_numbers: Bool = false) -> Case {
   }
 
   input_count = 1 + rng.below(if rng.chance(0.75) { 3 } else { most_inputs })
-  arrays = case.choose_axes(edit rng, input_count, may_share_numbers)
+  arrays = if are_arrays_alike {
+    case.choose_alike_axes(edit rng, input_count)
+  } else {
+    case.choose_axes(edit rng, input_count, may_share_numbers)
+  }
+
   for input, array in arrays[..input_count] {
     if input > 0 { case.expression.add(",") }
     pattern = case.write_pattern(edit rng, array, is_output: false)
@@ -142,6 +152,26 @@ fn Case.choose_axes(
   arrays
 }
 
+fn Case.choose_alike_axes(edit self, edit rng: random.Rng, input_count: Int) -> List<List<Int>> {
+  common = List.filled_by(names.size, axis => axis).filter(_ => rng.chance(0.4)) + [ellipsis]
+  var arrays = List.filled(input_count + 1, common)
+
+  // The first input keeps its ellipsis, since the output can't be alone in having one.
+  if rng.chance(0.3) {
+    _ = arrays[1 + rng.below(input_count)].remove(rng.below(common.size))
+  }
+
+  for size in [1, 2] {
+    if not rng.chance(0.2) { continue }
+    arrays[rng.below(arrays.size)].push(@sizes.size)
+    @sizes.push(size)
+    @labels.push("{size}")
+  }
+
+  for edit array in arrays { rng.shuffle(edit array) }
+  arrays
+}
+
 fn Case.write_pattern(
   edit self,
   edit rng: random.Rng,
@@ -231,6 +261,17 @@ pub fn Case.shape(self, pattern: Pattern) -> List<Int> {
 }
 
 pub fn Case.shapes(self) -> List<List<Int>> { @inputs.map(pattern => @shape(pattern)) }
+
+// Whether every input is written with just the output's axes, ignoring 1.
+pub fn Case.only_rearranges(self) -> Bool {
+  written = (@inputs + [@output]).map(pattern => {
+    pattern.terms().map(term => term.axis).filter(axis => not @is_one(axis)).sorted()
+  })
+
+  written.all(each => each == written[0])
+}
+
+pub fn Case.is_one(self, axis: Int) -> Bool { @is_number(axis) and @sizes[axis] == 1 }
 
 pub fn Case.used(self) -> List<Int> {
   Set.of((@inputs + [@output]).flat_map(pattern => @groups(pattern).flatten())).keys()

@@ -46,9 +46,9 @@ test "if the output has no ellipsis, all of the longest is summed" {
 }
 
 test "an input is repeated along a leading axis that it lacks, as along a named one" {
-  plan = axes.plan("..., ... -> ...", [[2, 3], [3]])
-  expect plan.steps == axes.plan("a b, b -> a b", plan.input_shapes).steps
-  expect output(plan) == [1, 4, 9, 4, 10, 18]
+  plan = axes.plan("..., ... -> ... 2", [[2, 3], [3]])
+  expect plan.steps == axes.plan("a b, b -> a b 2", plan.input_shapes).steps
+  expect output(plan) == [1, 1, 4, 4, 9, 9, 4, 4, 10, 10, 18, 18]
 }
 
 test "the cheapest order combines the inputs that have no batch first" {
@@ -115,12 +115,24 @@ fn expect_lined_up(shapes: [List<Int>]) {
   if first_disagreement(shapes) is some((first, second)) {
     expect message(expression, shapes)
       == "... is {shapes[first]} in input {first}, but {shapes[second]} in input {second}"
+    return
+  }
+
+  longest = shapes.max_by(shape => shape.size) else panic("there are inputs")
+  if shapes.find_where(shape => longest[..longest.size - shape.size].has(2)) is some(input) {
+    other = shapes.find(longest) else panic("it's one of them")
+    expect message(expression, shapes).starts_with(
+      "... is {shapes[input]} in input {input}, but {longest} in input {other}, so a repeat"
+    )
+
+    // A 2 in the output asks for a repeat.
+    expect axes.plan("{expression} 2", shapes).output_shape == longest + [2]
   } else {
-    expect axes.plan(expression, shapes).output_shape == shapes.max_by(shape => shape.size)
+    expect axes.plan(expression, shapes).output_shape == longest
   }
 }
 
-test "four short ellipses get a plan, or the error for their first disagreement" {
+test "four short ellipses get a plan, or the error for their first disagreement or repeat" {
   set_time_limit(120s)
 
   // These are all the shapes with up to three axes of size 1 or 2.

@@ -1,7 +1,7 @@
 // Compares plans with what the notation means, on random expressions. The model here works from the
 // axes that an expression was written from, and calls nothing in the package.
 
-import axes { Span }
+import axes { EllipsisUse, Span }
 import random
 import /demo/grid { Grid, carry_out }
 import ./cases { Case, Pattern, is_name, names, product, random_case, underlined }
@@ -121,6 +121,57 @@ test "a plan is found just when the sizes can be, and puts each element in its p
   // The cases have to be worth comparing.
   expect planned > 1_000 and reordered > 200 and kinds.size == 6
   expect forms.size == 10 and forms.all((_, count) => count >= 20)
+}
+
+// The error for a call that would need a repeat, though its expression asks for none.
+fn unasked_repeat(case: Case) -> axes.Error? {
+  if not case.only_rearranges() { return none }
+  short = try case.inputs.find_where(input => {
+    case.covered[..input.missing].any(axis => case.sizes[axis] != 1)
+  })
+
+  longest = try case.inputs.find_where(input => input.missing == 0)
+  :unasked_repeat(ellipsis_use(case, short), ellipsis_use(case, longest))
+}
+
+fn ellipsis_use(case: Case, input: Size) -> EllipsisUse {
+  pattern = case.inputs[input]
+  item = pattern.items.first_where(item => item.is_ellipsis()) else panic("it has no ellipsis")
+  EllipsisUse {
+    input,
+    sizes: case.covered_by(pattern).map(axis => case.sizes[axis]),
+    span: item.span,
+  }
+}
+
+test "a shorter ellipsis is refused just when it needs a repeat that wasn't asked for" {
+  set_time_limit(120s)
+
+  var rng = random.new(0), outcomes = Map<Text, Int>()
+  for seed in 0..4_000 {
+    drawn = random_case(u32(seed), are_arrays_alike: true)
+    if drawn.inputs.all(input => input.missing == 0) { continue }
+
+    case = Case { ..drawn, given: drawn.used().filter(is_name) }
+    if unasked_repeat(case) is some(error) {
+      for order in axes.Order.all { expect case.plan(case.shapes(), -1, order) fails error }
+      outcomes.increment("refused")
+      continue
+    }
+
+    grids = case.shapes().map(shape => {
+      Grid { shape, elements: List.filled_by(product(shape), _ => rng.below(100)) }
+    })
+
+    for order in axes.Order.all {
+      plan = case.plan(case.shapes(), order: order)
+      expect (case.expression, carry_out(plan, grids)) == (case.expression, evaluate(case, grids))
+    }
+
+    outcomes.increment(if case.only_rearranges() { "only lacks 1s" } else { "asked for" })
+  }
+
+  expect outcomes.size == 3 and outcomes.all((_, count) => count >= 50)
 }
 
 // Copies an input along the axes that its ellipsis lacks.

@@ -10,9 +10,8 @@ data Call { case: Case, shapes: List<List<Int>>, given: List<(Int, Int)> }
 // One place that says what some axes' sizes multiply to.
 data Fact { group: List<Int>, size: Int, source: Source }
 
-fn damaged_call(seed: u32) -> Call {
+fn damaged_call(seed: u32, take case: Case) -> Call {
   var rng = random.new(seed ^ 0x5eed)
-  case = random_case(seed)
   var shapes = case.shapes(), given = case.given.map(axis => (axis, case.sizes[axis]))
   for _ in 0..rng.below(4) {
     size = if rng.chance(0.05) { -1 - rng.below(3) } else { rng.below(13) }
@@ -49,7 +48,7 @@ fn Call.facts(self) -> List<Fact> {
 
     for axis, group in @case.groups(pattern) {
       facts.push(Fact {
-        group: group.filter(each => not (@case.is_number(each) and @case.sizes[each] == 1)),
+        group: group.filter(each => not @case.is_one(each)),
         size: @shapes[input][axis],
         source: :input(InputAxis { input, axis, span: spans[axis] }),
       })
@@ -128,6 +127,16 @@ fn Call.expected_report(self, error: Error) -> (Text, List<Span>) {
     :ellipsis_conflict(a, b) => {
       expect @ellipsis_uses().has(a) and @ellipsis_uses().has(b) and a.sizes != b.sizes
       ("... is {a.sizes} in input {a.input}, but {b.sizes} in input {b.input}", [a.span, b.span])
+    }
+    :unasked_repeat(short, longest) => {
+      expect @case.only_rearranges()
+      expect @ellipsis_uses().has(short) and @ellipsis_uses().has(longest)
+      lacked = longest.sizes.strip_suffix(short.sizes) else panic("the ellipses disagree")
+      expect lacked.any(size => size != 1)
+      message = "... is {short.sizes} in input {short.input}, but {longest.sizes} in input "
+        + "{longest.input}, so a repeat of input {short.input} would be needed: to ask for one, "
+        + "name the axes that it lacks, as in \"b ..., ... -> b ...\""
+      (message, [short.span, longest.span].sorted_by(span => span.start))
     }
     :conflict(a, b) => {
       expect a.name == b.name and a.size != b.size
@@ -232,6 +241,7 @@ fn kind(error: Error) -> Text {
     :missing_size(_, _) => "missing"
     :negative_size(_, source) => if source is :given { "negative given" } else { "negative" }
     :ellipsis_conflict(_, _) => "ellipsis"
+    :unasked_repeat(_, _) => "repeat"
     :conflict(first, _) => if first.source is :given { "conflict with given" } else { "conflict" }
     :group_mismatch(_) => "mismatch"
     :uneven_split(_) => "uneven"
@@ -243,10 +253,18 @@ test "every error about sizes is true, and points to each place that it rests on
   set_time_limit(120s)
 
   var outcomes = Map<Text, Int>()
-  for seed in 0..5_000 { outcomes.increment(check_outcome(damaged_call(u32(seed)))) }
+  for seed in u32(0)..5_000 {
+    outcomes.increment(check_outcome(damaged_call(seed, random_case(seed))))
+  }
+
+  for seed in u32(0)..1_000 {
+    outcomes.increment(check_outcome(damaged_call(seed, random_case(seed, are_arrays_alike: true))))
+  }
 
   // Each kind has to come up often enough to be tested.
-  expect outcomes.size == 10 and outcomes.all((_, count) => count >= 25)
+  expect outcomes.size == 11 and outcomes.all((_, count) => count >= 25)
 }
 
-test "so is one for any other seed" (seed: u32) { _ = check_outcome(damaged_call(seed)) }
+test "so is one for any other seed" (seed: u32) {
+  _ = check_outcome(damaged_call(seed, random_case(seed)))
+}
