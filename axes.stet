@@ -9,8 +9,8 @@ import ./src/errors
 import ./src/figures { cost_of, is_peak_of, stays_within }
 import ./src/layout
 import ./src/meaning {
-  are_only_sizes, are_right_sizes, is_first_disagreement, is_in_two_arrays, is_real, no_sizes_fit,
-  only_rearranges, output_shape_of, shares_a_number,
+  are_only_sizes, are_right_sizes, is_first_disagreement, is_first_repeat, is_in_two_arrays,
+  is_real, no_sizes_fit, only_rearranges, output_shape_of, shares_a_number,
 }
 import ./src/numbers
 import ./src/orders
@@ -104,6 +104,12 @@ pub fn plan(
       and every shape in input_shapes { product(shape) == product(result.output_shape) }
   }
 
+  // No other expression is refused for a repeat, and the error shows the first input that needs
+  // one.
+  claim if fails :unasked_repeat(short, longest) and syntax.parse(expression) returns parsed {
+    only_rearranges(parsed) and is_first_repeat(short, longest, parsed.inputs, input_shapes)
+  }
+
   // Two arrays that share a number never get a plan, whatever the shapes and the given sizes, and
   // no other expression is refused for one.
   claim if syntax.parse(expression) returns parsed {
@@ -140,7 +146,7 @@ pub fn plan(
   sizes = solver.named_sizes(solution)
   proof plan_proofs.sizes_are_right(written, input_shapes, given, laid_out, solution, sizes)
   proof plan_proofs.no_other_sizes_fit(written, input_shapes, given, laid_out, solution, sizes)
-  proof plan_proofs.rearranging_keeps_every_axis(written, input_shapes, laid_out)
+  proof plan_proofs.rearranging_keeps_every_axis(written, input_shapes, given, laid_out, solution)
   Plan {
     input_shapes,
     output_shape: chosen.output_shape,

@@ -7,7 +7,8 @@ part layout_proofs
 import ./errors { EllipsisUse, Error, InputAxis, Source, WrongInputCount, WrongRank }
 import ./meaning {
   are_lined_up, covered_by, covered_in, disagree, has_name, is_bare_ellipsis, is_end_of,
-  is_first_disagreement, is_real_ellipsis, longest_before, longest_covered, mentions,
+  is_first_disagreement, is_first_repeat, is_real_ellipsis, is_within, longest_before,
+  longest_covered, mentions, needs_repeat, only_rearranges,
 }
 import ./syntax { Expression, Item, Pattern, Term, Word, has_one_ellipsis_at_most }
 
@@ -38,6 +39,11 @@ pub fn lay_out(expression: Expression, shapes: [List<Int>], given: [(Str, Int)])
   claim if succeeds { are_lined_up(expression.inputs, shapes) }
   claim if fails :ellipsis_conflict(first, second) {
     is_first_disagreement(first, second, expression.inputs, shapes)
+  }
+
+  claim if succeeds { has_no_unasked_repeat(expression, shapes) }
+  claim if fails :unasked_repeat(short, longest) {
+    only_rearranges(expression) and is_first_repeat(short, longest, expression.inputs, shapes)
   }
 
   claim never fails :conflict(_, _) | :group_mismatch(_) | :uneven_split(_)
@@ -177,16 +183,7 @@ fn ellipsis_ranks(patterns: [Pattern], shapes: [List<Int>]) -> List<Size> fails 
   }
 
   claim if succeeds { are_lined_up(patterns, shapes) }
-  claim if succeeds {
-    (result.max() else 0) == longest_covered(patterns, shapes).size
-  }
-
-  claim if succeeds {
-    result.size == patterns.size and every input, rank in result {
-      rank == covered_in(input, patterns, shapes).size
-        and shapes[input].size == rank_of(patterns[input].items, rank)
-    }
-  }
+  claim if succeeds { are_ranks_of(result, patterns, shapes) }
 
   var ranks = List<Size>(), earlier = List<EllipsisUse>(), longest = List<Int>()
   for input, pattern in patterns {
@@ -267,6 +264,14 @@ fn ellipsis_use(input: Size, pattern: Pattern, shape: [Int]) -> EllipsisUse? fai
 // Refuses an ellipsis that's too short for an expression that asks for no sum or repeat. Its input
 // has probably lost an axis by mistake.
 fn check_repeats(expression: Expression, shapes: [List<Int>], ranks: [Size]) fails Error {
+  proved require are_ranks_of(ranks, expression.inputs, shapes),
+    are_lined_up(expression.inputs, shapes)
+  claim succeeds or fails :unasked_repeat(_, _)
+  claim if succeeds { has_no_unasked_repeat(expression, shapes) }
+  claim if fails :unasked_repeat(short, longest) {
+    only_rearranges(expression) and is_first_repeat(short, longest, expression.inputs, shapes)
+  }
+
   at = ranks.find(ranks.max() else return) else panic("the largest is one of them")
   longest = ellipsis_use(at, expression.inputs[at], shapes[at]) else return
 
@@ -282,12 +287,26 @@ fn check_repeats(expression: Expression, shapes: [List<Int>], ranks: [Size]) fai
 
 // A number is an axis that no other array has.
 fn asks_for_sum_or_repeat(expression: Expression) -> Bool {
+  claim result == (not only_rearranges(expression))
+
   in_output = axis_words(expression.output)
-  in_output.any(word => word is :number(_))
-    or expression.inputs.any(input => axis_words(input) != in_output)
+  for input in expression.inputs {
+    in_input = axis_words(input)
+    prove is_within(input.items, expression.output.items)
+      == every word in in_input { word is not :number(_) and in_output.has(word) }
+    prove is_within(expression.output.items, input.items)
+      == every word in in_output { word is not :number(_) and in_input.has(word) }
+    if in_input != in_output or in_input.any(word => word is :number(_)) { return true }
+  }
+
+  false
 }
 
 fn axis_words(pattern: Pattern) -> Set<Word> {
+  claim every word: Word {
+    result.has(word) == (word != :number(1) and mentions(pattern.items, word))
+  }
+
   var words = Set<Word>()
   for item in pattern.items {
     for term in item.terms {

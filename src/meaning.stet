@@ -169,6 +169,33 @@ pub spec fn only_rearranges(expression: Expression) -> Bool {
   }
 }
 
+// Whether this input's ellipsis lacks an axis of the longest whose size isn't 1.
+pub spec fn needs_repeat(input: Int, inputs: [Pattern], shapes: [List<Int>]) -> Bool {
+  longest = longest_covered(inputs, shapes)
+  any index in covered_in(input, inputs, shapes).size..longest.size {
+    from_end(longest, index) != 1
+  }
+}
+
+// Whether `short` is the leftmost ellipsis that needs a repeat, and `longest` is the leftmost
+// that's as long as any.
+pub spec fn is_first_repeat(
+  short: EllipsisUse,
+  longest: EllipsisUse,
+  inputs: [Pattern],
+  shapes: [List<Int>],
+) -> Bool {
+  is_real_ellipsis(short, inputs, shapes)
+    and is_real_ellipsis(longest, inputs, shapes)
+    and are_lined_up(inputs, shapes)
+    and needs_repeat(short.input, inputs, shapes)
+    and (every input in 0..short.input { not needs_repeat(input, inputs, shapes) })
+    and longest.sizes == longest_covered(inputs, shapes)
+    and every input in 0..longest.input {
+      covered_in(input, inputs, shapes).size < longest.sizes.size
+    }
+}
+
 // A number other than 1 is an axis of its own, so no other pattern has it.
 pub spec fn is_within(items: [Item], others: [Item]) -> Bool {
   every item in items {

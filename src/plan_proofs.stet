@@ -3,15 +3,15 @@
 import ./errors { Use }
 import ./layout {
   Axis, Equation, Group, Layout, has_equation, has_every_equation, has_groups_of,
-  has_only_true_equations, has_number_equations, item_groups, names_match, pattern_groups,
-  term_axes,
+  has_no_unasked_repeat, has_only_true_equations, has_number_equations, item_groups, names_match,
+  pattern_groups, term_axes,
 }
 import ./meaning {
   are_lined_up, are_only_sizes, are_right_sizes, covered_in, from_end, group_size, has_name,
   is_bare_ellipsis, is_real, is_whole_axis, is_within, longest_before, longest_covered,
   only_rearranges, mentions, no_sizes_fit, output_shape_of, shape_of, word_size,
 }
-import ./planner { has_same_axes, keeps_every_axis }
+import ./planner { keeps_every_axis, lacks_only_ones }
 import ./shapes { last_factor_is_forced, product, product_of_join }
 import ./solver {
   Guess, Sizes, are_names_of, axis_size, is_derived, is_stated, is_unsolvable, satisfies, settles,
@@ -391,36 +391,63 @@ proof fn only_place(axes: [Axis], at: Int) {
 pub proof fn rearranging_keeps_every_axis(
   expression: Expression,
   shapes: [List<Int>],
+  given: [(Str, Int)],
   layout: Layout,
+  solution: Sizes,
 ) {
-  require Size.of(longest_covered(expression.inputs, shapes).size) is not none
-  require has_groups_of(layout, expression, shapes)
-  claim if only_rearranges(expression) { keeps_every_axis(layout) }
+  require is_solution(expression, shapes, given, layout, solution)
+  require has_no_unasked_repeat(expression, shapes)
+  claim if only_rearranges(expression) { keeps_every_axis(layout, solution) }
 
   if not only_rearranges(expression) { return }
-  rank = longest_covered(expression.inputs, shapes).size
+  covered = longest_covered(expression.inputs, shapes)
+  longest = longest_before(expression.inputs.size, expression.inputs, shapes)
+  ellipsis_is_solved(expression, shapes, given, layout, solution, longest)
   prove every at, groups in layout.inputs {
-    has_same_axes(groups.flat_map(group => group), layout.output.flat_map(group => group))
+    lacks_only_ones(
+      groups.flat_map(group => group),
+      layout.output.flat_map(group => group),
+      solution,
+    )
   } by {
-    // Nothing is summed.
-    axes_are_within(expression.inputs[at].items, expression.output.items, rank)
-
-    // Nothing is repeated.
-    axes_are_within(expression.output.items, expression.inputs[at].items, rank)
+    rank = covered_in(at, expression.inputs, shapes).size
+    same_words_lack_only_ones(
+      expression.inputs[at].items,
+      rank,
+      expression.output.items,
+      covered,
+      solution,
+    )
   }
 }
 
-proof fn axes_are_within(items: [Item], others: [Item], rank: Size) {
-  require is_within(items, others)
-  claim every axis in pattern_groups(items, rank).flat_map(group => group) {
-    pattern_groups(others, rank).flat_map(group => group).has(axis)
+proof fn same_words_lack_only_ones(
+  input: [Item],
+  rank: Size,
+  output: [Item],
+  covered: [Int],
+  solution: Sizes,
+) {
+  spec axes = pattern_groups(input, rank).flat_map(group => group)
+  spec whole = pattern_groups(output, covered.size).flat_map(group => group)
+
+  require has_solved_ellipsis(covered, solution), rank <= covered.size
+  require is_within(input, output), is_within(output, input)
+  require every index in rank..covered.size { from_end(covered, index) == 1 }
+
+  claim lacks_only_ones(axes, whole, solution)
+
+  // Nothing is summed.
+  prove every axis in axes { whole.has(axis) } by {
+    axes_of_groups(input, rank, axis)
+    axes_of_groups(output, covered.size, axis)
   }
 
-  prove every axis in pattern_groups(items, rank).flat_map(group => group) {
-    pattern_groups(others, rank).flat_map(group => group).has(axis)
-  } by {
-    axes_of_groups(items, rank, axis)
-    axes_of_groups(others, rank, axis)
+  // Nothing is repeated.
+  prove every axis in whole { axes.has(axis) or solution.get(axis)?.size == 1 } by {
+    axes_of_groups(input, rank, axis)
+    axes_of_groups(output, covered.size, axis)
+    if axis is :ellipsis(index) and index >= rank { prove from_end(covered, index) == 1 }
   }
 }
 

@@ -26,23 +26,27 @@ type Planner {
   steps: List<Step> = [],
 }
 
-// Whether every input has just the axes that the output has.
-pub spec fn keeps_every_axis(layout: Layout) -> Bool {
+// Whether every input has just the axes that the output has, though it may lack some of size 1.
+pub spec fn keeps_every_axis(layout: Layout, sizes: Sizes) -> Bool {
   every groups in layout.inputs {
-    has_same_axes(groups.flat_map(group => group), layout.output.flat_map(group => group))
+    lacks_only_ones(groups.flat_map(group => group), layout.output.flat_map(group => group), sizes)
   }
 }
 
-// Whether every remaining array has just these axes, and nothing has been or will be summed.
+// Whether every remaining array has just these axes, though it may lack some of size 1, and nothing
+// has been or will be summed.
 spec fn Planner.only_rearranges(self, axes: [Axis]) -> Bool {
   has_no_sum_or_repeat(@steps)
     and (every axis in axes { not @holders.has(axis) })
-    and (every groups in @inputs { has_same_axes(groups.flat_map(group => group), axes) })
-    and every _, product in @products { has_same_axes(product.axes, axes) }
+    and (every groups in @inputs {
+      lacks_only_ones(groups.flat_map(group => group), axes, @sizes)
+    })
+    and every _, product in @products { lacks_only_ones(product.axes, axes, @sizes) }
 }
 
-pub spec fn has_same_axes(a: [Axis], b: [Axis]) -> Bool {
-  (every axis in a { b.has(axis) }) and every axis in b { a.has(axis) }
+pub spec fn lacks_only_ones(axes: [Axis], whole: [Axis], sizes: Sizes) -> Bool {
+  (every axis in axes { whole.has(axis) })
+    and every axis in whole { axes.has(axis) or sizes.get(axis)?.size == 1 }
 }
 
 // The product takes the earlier array's place, so that the last one is array 0.
@@ -58,7 +62,7 @@ pub fn left_to_right(input_count: Size) -> List<Merge> {
 pub fn choose_steps(layout: Layout, sizes: Sizes, merges: [Merge]) -> (List<Step>, List<Int>)
     fails Error {
   claim if succeeds { result.1 == solved_shape(layout.output, sizes) }
-  claim if succeeds and keeps_every_axis(layout) { has_no_sum_or_repeat(result.0) }
+  claim if succeeds and keeps_every_axis(layout, sizes) { has_no_sum_or_repeat(result.0) }
   claim succeeds or fails :too_large(_)
 
   output_axes = layout.output.flatten()
@@ -67,7 +71,7 @@ pub fn choose_steps(layout: Layout, sizes: Sizes, merges: [Merge]) -> (List<Step
   output_shape = planner.shape_of(layout.output)
 
   for merge in merges {
-    invariant if keeps_every_axis(layout) { planner.only_rearranges(output_axes) }
+    invariant if keeps_every_axis(layout, sizes) { planner.only_rearranges(output_axes) }
 
     var left = planner.take_operand(merge.into)
     right = planner.take_operand(merge.from)
@@ -101,7 +105,7 @@ fn Planner.take_operand(edit self, array: Size) -> Operand fails Error {
   claim succeeds or fails :too_large(_)
   claim every axes: List<Axis> {
     if succeeds and (old self).only_rearranges(axes) {
-      @only_rearranges(axes) and has_same_axes(result.axes, axes)
+      @only_rearranges(axes) and lacks_only_ones(result.axes, axes, @sizes)
     }
   }
 
@@ -150,11 +154,14 @@ fn Planner.sum(edit self, edit operand: Operand, summed: Set<Axis>) fails Error 
 fn Planner.combine(edit self, edit left: Operand, take right: Operand, finished: Set<Axis>)
     fails Error {
   claim succeeds or fails :too_large(_)
-  claim if succeeds
-      and finished.is_empty()
-      and has_same_axes(old left.axes, (old right).axes)
-      and has_no_sum_or_repeat(old @steps) {
-    has_no_sum_or_repeat(@steps) and left.axes == old left.axes
+  claim every whole: List<Axis> {
+    if succeeds
+        and finished.is_empty()
+        and lacks_only_ones(old left.axes, whole, @sizes)
+        and lacks_only_ones((old right).axes, whole, @sizes)
+        and has_no_sum_or_repeat(old @steps) {
+      has_no_sum_or_repeat(@steps) and lacks_only_ones(left.axes, whole, @sizes)
+    }
   }
 
   in_left = Set.of(left.axes)
@@ -186,7 +193,7 @@ fn Planner.combine(edit self, edit left: Operand, take right: Operand, finished:
 fn Planner.expand(edit self, edit operand: Operand, axes: [Axis]) fails Error {
   claim succeeds or fails :too_large(_)
   claim if succeeds { operand.axes == axes }
-  claim if has_same_axes(old operand.axes, axes) and has_no_sum_or_repeat(old @steps) {
+  claim if lacks_only_ones(old operand.axes, axes, @sizes) and has_no_sum_or_repeat(old @steps) {
     has_no_sum_or_repeat(@steps)
   }
 

@@ -79,6 +79,7 @@ pub fn solve(equations: [Equation]) -> Sizes fails Error {
   }
 
   claim never fails :shared_number(_, _, _) | :over_limit(_) | :ellipsis_conflict(_, _)
+  claim never fails :unasked_repeat(_, _)
 
   // Lone axes go first, so that a conflict between two of them isn't blamed on a group.
   ordered = equations.sorted_by(equation => equation.axes.size > 1)
