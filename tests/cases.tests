@@ -75,6 +75,42 @@ fn Case.shorten_ellipses(edit self, edit rng: random.Rng) {
   }
 }
 
+// An expression in which each name is in a group with earlier ones, so that its size takes a chain
+// of divisions to find. Two more groups then use the names again.
+pub fn random_chain(seed: u32) -> Case {
+  var rng = random.new(seed)
+  var case = Case { labels: names, sizes: names.map(_ => random_size(edit rng)), covered: [] }
+  var order = List.filled_by(names.size, axis => axis), groups = List<List<Int>>()
+  rng.shuffle(edit order)
+  for at in 0..order.size + 2 {
+    var group = order.first_items(at).filter(_ => rng.chance(0.4))
+    if order.get(at) is some(axis) {
+      if rng.chance(0.2) {
+        case.given.push(axis)
+        continue
+      }
+
+      group.push(axis)
+    }
+
+    if rng.chance(0.2) { group.push(case.add_number(1 + at)) }
+    groups.push(group)
+  }
+
+  rng.shuffle(edit groups)
+  for input, group in groups {
+    if input > 0 { case.expression.add(",") }
+    start = case.expression.size
+    terms = case.write_group(edit rng, group)
+    span = Span { start, end: case.expression.size }
+    case.inputs.push(Pattern { items: [Item { terms, is_bare: false, span }], span })
+  }
+
+  case.expression.add("-> ")
+  case.output = case.write_names(order)
+  case
+}
+
 // An expression with only bare names, each in two or three arrays, so that the order matters more.
 pub fn random_network(seed: u32, input_count: Int, axis_count: Int, choices: [Int]) -> Case {
   var rng = random.new(seed)
@@ -143,9 +179,7 @@ fn Case.choose_axes(
     // Two arrays can't share a number other than 1, so take the next that no other array has.
     while size != 1 and array_with.get(size) is some(other) and other != array { size += 1 }
     if not may_share_numbers { array_with[size] = array }
-    arrays[array].push(@sizes.size)
-    @sizes.push(size)
-    @labels.push("{size}")
+    arrays[array].push(@add_number(size))
   }
 
   for edit array in arrays { rng.shuffle(edit array) }
@@ -162,14 +196,18 @@ fn Case.choose_alike_axes(edit self, edit rng: random.Rng, input_count: Int) -> 
   }
 
   for size in [1, 2] {
-    if not rng.chance(0.2) { continue }
-    arrays[rng.below(arrays.size)].push(@sizes.size)
-    @sizes.push(size)
-    @labels.push("{size}")
+    if rng.chance(0.2) { arrays[rng.below(arrays.size)].push(@add_number(size)) }
   }
 
   for edit array in arrays { rng.shuffle(edit array) }
   arrays
+}
+
+// Returns the number's axis.
+fn Case.add_number(edit self, size: Int) -> Int {
+  @sizes.push(size)
+  @labels.push("{size}")
+  @sizes.size - 1
 }
 
 fn Case.write_pattern(
