@@ -16,6 +16,7 @@ None.
 10. No array in my plan has more elements than my limit.
 11. Asking for the cheapest order never costs me more than left to right would under the same limit, and never loses me a plan.
 12. When I get a plan for an input with a shorter ellipsis, its output is what I'd get by copying that input along the missing axes myself.
+13. When I'm told that sizes disagree, the sizes that I'm shown are enough: no change to the others would get me a plan.
 
 ## Other rules
 - A name is made of letters in any script, the marks on them, the digits 0 to 9 and `_`, and can't start with a digit or a mark. Case matters, and `_` is an ordinary name.
@@ -39,6 +40,7 @@ None.
 - A size may be 0, but not negative. A group of size 0 with a known axis of size 0 says nothing about its other axes, so their sizes have to come from elsewhere.
 - A group with two unknown sizes is refused, even if its size is 1.
 - Every size in a group has to be known, even if the group is never split. So `(a b) c -> c (a b)` needs a size for `a` or `b`.
+- When a group doesn't match or divide, its error also shows each input axis, number and given size that its known sizes were worked out from, however far back, and no other. Each is shown once, with its size and its source, and those in the expression are among the error's places. If a size could have been found in two ways, only the one that was used is shown.
 - A given size has to name an axis in the expression. It may repeat what a shape says, and is then checked against it.
 - There's no limit on the number of inputs or axes. A plan grows with the inputs times the axes, so a caller who plans strangers' expressions should bound their length.
 - Every array in a plan, including those partway through, must have sizes and an element count that fit in an Int. A `matmul` packs its rows, its columns and its summed axes into one size each, so those have to fit even if its arrays are empty. One matrix of an empty batch needn't fit, in either order.

@@ -28,6 +28,7 @@ pub type Error = errors.Error
 pub type BadGroup = errors.BadGroup
 pub type EllipsisUse = errors.EllipsisUse
 pub type InputAxis = errors.InputAxis
+pub type Origin = errors.Origin
 pub type OverLimit = errors.OverLimit
 pub type Source = errors.Source
 pub type Span = errors.Span

@@ -32,7 +32,19 @@ pub data InputAxis { input: Size, axis: Size, span: Span }
 pub data Use { name: Text, size: Int, source: Source } where size >= 0
 
 // A group in an input, with its size, the axes in it whose sizes are known, and the others' names.
-pub data BadGroup { size: Int, source: Source, known: List<Use>, unknown: List<Text> }
+pub data BadGroup {
+  size: Int,
+  source: Source,
+  known: List<Use>,
+  unknown: List<Text>,
+  // If the group doesn't match or divide, this has each known size, and all that those were worked
+  // out from. Each axis is listed once, before the ones that it rests on.
+  origins: List<Origin> = [],
+}
+
+// How an axis got its size. If that was by splitting the group at `use.source`, this has the whole
+// group's size too.
+pub data Origin { use: Use, group_size: Int? }
 
 // The sizes that an ellipsis covers in one input.
 pub data EllipsisUse { input: Size, sizes: List<Int>, span: Span }
@@ -90,8 +102,7 @@ pub fn Error.spans(self) -> List<Span> {
       [longest.span, short.span]
     }
     :conflict(first, second) => first.source.spans() + second.source.spans()
-    :group_mismatch(group) | :uneven_split(group) | :ambiguous_split(group) =>
-      group.source.spans() + group.known.flat_map(use => use.source.spans())
+    :group_mismatch(group) | :uneven_split(group) | :ambiguous_split(group) => group.spans()
     :wrong_input_count(_) | :unused_size(_) | :too_large(_) | :over_limit(_) => []
   }
 }
@@ -168,8 +179,9 @@ pub Error is Shown {
           + "to ask for one, name the axes that it lacks, as in \"b ..., ... -> b ...\""
       :conflict(first, second) =>
         "{first.name} is {first.size} in {first.source}, but {second.size} in {second.source}"
-      :group_mismatch(group) => "{group.heading()}, which isn't {group.factors()}"
-      :uneven_split(group) => "{group.heading()}, which isn't a multiple of {group.factors()}"
+      :group_mismatch(group) => "{group.heading()}, which isn't {group.factors()}{group.reasons()}"
+      :uneven_split(group) =>
+        "{group.heading()}, which isn't a multiple of {group.factors()}{group.reasons()}"
       :ambiguous_split(group) =>
         "{group.heading()}, which isn't enough to find {group.unknown.join(" and ")}"
       :too_large(sizes) => "the sizes {sizes} make more elements than an Int can count"
@@ -194,6 +206,12 @@ fn printable(name: Str) -> Text {
   shown
 }
 
+fn BadGroup.spans(self) -> List<Span> {
+  known = Set.of(@known)
+  earlier = @origins.map(origin => origin.use).filter(use => not known.has(use))
+  @source.spans() + (@known + earlier).flat_map(use => use.source.spans())
+}
+
 fn BadGroup.heading(self) -> Text { "{@source} has size {@size}" }
 
 fn BadGroup.factors(self) -> Text {
@@ -207,4 +225,24 @@ fn BadGroup.factors(self) -> Text {
   })
 
   factors.join(" * ")
+}
+
+// What the factors leave out of how their sizes were found.
+fn BadGroup.reasons(self) -> Text {
+  known = Set.of(@known)
+  var reasons = ""
+  for origin in @origins {
+    use = origin.use
+    if origin.group_size is some(size) {
+      reasons.add("; {use.name} is {use.size} because {use.source} has size {size}")
+    } else if known.has(use) {
+      continue
+    } else if use.source is :number(span) {
+      reasons.add("; {use.size} is in the expression at byte {span.start}")
+    } else {
+      reasons.add("; {use.name} is {use.size} in {use.source}")
+    }
+  }
+
+  reasons
 }

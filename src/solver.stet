@@ -4,7 +4,7 @@ must only panic explicitly
 
 part solver_proofs
 
-import ./errors { BadGroup, Error, Use }
+import ./errors { BadGroup, Error, Origin, Use }
 import ./layout { Axis, Equation }
 import ./meaning { from_end }
 import ./shapes { element_count, product, split }
@@ -83,8 +83,8 @@ pub fn solve(equations: [Equation]) -> Sizes fails Error {
 
   // Lone axes go first, so that a conflict between two of them isn't blamed on a group.
   ordered = equations.sorted_by(equation => equation.axes.size > 1)
-  sizes = infer(ordered)
-  for equation in ordered { check(equation, sizes) }
+  (sizes, reasons) = infer(ordered)
+  for equation in ordered { check(equation, sizes, reasons) }
 
   // This comes last, since a group may only be short of sizes because of one of those errors.
   for equation in ordered {
@@ -114,17 +114,19 @@ pub fn named_sizes(sizes: Sizes) -> Map<Text, Int> {
 }
 
 // Solves each equation once it has only one unknown axis, and passes over those that don't work
-// out.
-fn infer(equations: [Equation]) -> Sizes {
-  claim is_derived(result.entry_list(), equations)
-  claim are_forced(result, equations)
-  claim every axis, use in result {
+// out. It also returns the equation that gave each size, in the same order.
+fn infer(equations: [Equation]) -> (Sizes, List<read Equation>) {
+  claim is_derived(result.0.entry_list(), equations)
+  claim are_forced(result.0, equations)
+  claim every axis, use in result.0 {
     if axis is :name(name) { use.name == name }
   }
 
   // An axis that stands alone anywhere takes its size from such a place, and not from a group.
   claim every equation in equations {
-    if equation.axes is [axis] and result.get(axis) is some(use) { is_stated(axis, use, equations) }
+    if equation.axes is [axis] and result.0.get(axis) is some(use) {
+      is_stated(axis, use, equations)
+    }
   }
 
   var waiting = Map<Axis, List<Size>>(), unknown_counts = List<Int>(), ready = Deque<Size>()
@@ -140,7 +142,7 @@ fn infer(equations: [Equation]) -> Sizes {
     if equation.axes.size == 1 { ready.push_back(at) }
   }
 
-  var sizes = Sizes()
+  var sizes = Sizes(), reasons = List<read Equation>()
   spec lone = ready.items()
 
   // Each equation becomes ready at most once.
@@ -172,6 +174,7 @@ fn infer(equations: [Equation]) -> Sizes {
     prove settles(equation, axis, use, sizes.entry_list())
     proof last_size_is_forced(equation, sizes, axis, size)
     sizes[axis] = use
+    reasons.push(equation)
     prove is_derived(sizes.entry_list(), equations)
 
     spec queued = ready.items()
@@ -184,11 +187,11 @@ fn infer(equations: [Equation]) -> Sizes {
     }
   }
 
-  sizes
+  (sizes, reasons)
 }
 
 // Fails if the sizes that are known can't meet the equation.
-fn check(equation: Equation, sizes: Sizes) fails Error {
+fn check(equation: Equation, sizes: Sizes, reasons: [read Equation]) fails Error {
   claim if succeeds and equation.axes.all(axis => sizes.has(axis)) { satisfies(sizes, equation) }
   claim if fails { contradicts(sizes, equation) }
   claim if fails :conflict(first, second) {
@@ -209,7 +212,7 @@ fn check(equation: Equation, sizes: Sizes) fails Error {
   }
 
   if unknown.size == 1 and split(equation.size, known) is :impossible {
-    fail :uneven_split(describe(equation, sizes))
+    fail :uneven_split(blame(equation, sizes, reasons))
   }
 
   if unknown.size > 0 or element_count(known) == equation.size { return }
@@ -217,7 +220,7 @@ fn check(equation: Equation, sizes: Sizes) fails Error {
     fail :conflict(first, Use { name, size: equation.size, source: equation.source })
   }
 
-  fail :group_mismatch(describe(equation, sizes))
+  fail :group_mismatch(blame(equation, sizes, reasons))
 }
 
 // An unknown size counts as 1, which leaves the product of the others.
@@ -236,4 +239,19 @@ fn describe(equation: Equation, sizes: Sizes) -> BadGroup {
     known: equation.axes.filter_map(axis => sizes.get(axis)),
     unknown: unknown_axes(equation, sizes).map(axis => "{axis}"),
   }
+}
+
+// Describes a group with all that its known sizes were worked out from. A size only rests on those
+// that were found before it, so one pass back through them finds each just once.
+fn blame(equation: Equation, sizes: Sizes, reasons: [read Equation]) -> BadGroup {
+  var needed = Set.of(equation.axes), origins = List<Origin>()
+  for at, entry in reverse sizes.entry_list() {
+    if not needed.has(entry.key) { continue }
+    reason = reasons.get(at) else panic("every size has a reason")
+    needed.extend(reason.axes)
+    group_size = if reason.axes.size > 1 { some(reason.size) } else { none }
+    origins.push(Origin { use: entry.value, group_size })
+  }
+
+  BadGroup { ..describe(equation, sizes), origins }
 }

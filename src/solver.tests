@@ -37,7 +37,8 @@ expect solved("3 ->", [[4]]) == "axis 0 of input 0 has size 4, which isn't 3"
 expect solved("1 ->", [[4]]) == "axis 0 of input 0 has size 4, which isn't 1"
 
 expect solved("(h 2), (h 3) ->", [[4], [9]])
-  == "axis 0 of input 1 has size 9, which isn't 2 (h, from axis 0 of input 0) * 3"
+  == "axis 0 of input 1 has size 9, which isn't 2 (h, from axis 0 of input 0) * 3; "
+    + "h is 2 because axis 0 of input 0 has size 4; 2 is in the expression at byte 3"
 
 expect solved("(h w) ->", [[12]], [("h", 5)])
   == "axis 0 of input 0 has size 12, which isn't a multiple of 5 (h, from the given sizes)"

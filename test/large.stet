@@ -1,7 +1,7 @@
 // Plans expressions far larger than real ones. If any of these took quadratic time, it would
 // take minutes and not about a second.
 
-import axes { Order }
+import axes { Order, Span }
 
 const count = 100_000
 
@@ -87,6 +87,31 @@ fn plan_in(order: Order) {
     expression = "({names.join(" ")}), {names.join(" ")} ->"
     _ = axes.plan(expression, [[7], ones], order: order) catch e {
       return e is :group_mismatch(_) and e.explain(expression).ends_with("^")
+    }
+
+    false
+  })
+
+  timed("explaining a chain of groups back to its start", () => {
+    links = List.filled_by(count, at => "(a{at} a{at + 1})")
+    expression = "a0, {links.join(", ")} ->"
+    shapes = List.filled(count - 1, List.filled(1, 4))
+    _ = axes.plan(expression, [[2]] + shapes + [[5]], order: order) catch e {
+      return e is :uneven_split(_)
+        and e.spans().has(Span { start: 0, end: 2 })
+        and e.explain(expression).size < 10 * expression.size
+    }
+
+    false
+  })
+
+  timed("explaining many sizes that rest on one wide group", () => {
+    others = List.filled_by(count, at => "b{at}")
+    pairs = others.map(other => "(x {other})")
+    expression = "(x {names.join(" ")}), {pairs.join(", ")}, ({others.join(" ")}) ->"
+    shapes = List.filled(count + 1, List.filled(1, 1)) + [[2]]
+    _ = axes.plan(expression, shapes, names.map(name => (name[..], 1)), order: order) catch e {
+      return e is :group_mismatch(_) and e.explain(expression).size < 10 * expression.size
     }
 
     false

@@ -150,16 +150,16 @@ fn Call.expected_report(self, error: Error) -> (Text, List<Span>) {
     }
     :group_mismatch(group) => {
       expect group.unknown.is_empty() and known_product(group) != group.size
-      @group_report(group, "isn't {factors(group)}")
+      @traced_report(group, "isn't {factors(group)}")
     }
     :uneven_split(group) => {
       expect group.unknown.size == 1 and not divides(known_product(group), group.size)
-      @group_report(group, "isn't a multiple of {factors(group)}")
+      @traced_report(group, "isn't a multiple of {factors(group)}")
     }
     :ambiguous_split(group) => {
       found = @findings()
       expect facts.all(fact => not is_contradicted(fact, found))
-      expect not group.unknown.is_empty()
+      expect not group.unknown.is_empty() and group.origins.is_empty()
       expect group.unknown.all(name => names.find(name) is some(axis) and found[axis].is_empty())
       @group_report(group, "isn't enough to find {group.unknown.join(" and ")}")
     }
@@ -183,6 +183,49 @@ fn Call.group_report(self, group: BadGroup, ending: Str) -> (Text, List<Span>) {
 
   message = "{worded(group.source)} has size {group.size}, which {ending}"
   (message, places([group.source] + group.known.map(use => use.source)))
+}
+
+// Each origin has to give its size by one exact division, from those after it. The group or an
+// earlier origin has to need it, and none that they need may be missing.
+fn Call.traced_report(self, group: BadGroup, ending: Str) -> (Text, List<Span>) {
+  var (message, spans) = @group_report(group, ending)
+  facts = @facts()
+  blamed = facts.first_where(fact => fact.source == group.source) else panic("no such group")
+  var needed = Set.of(blamed.group.filter(axis => not group.unknown.has(@case.labels[axis])))
+  traced = group.origins.map(origin => @axis_of(origin.use))
+  for at, origin in group.origins {
+    (use, axis) = (origin.use, traced[at])
+    fact = facts.first_where(fact => fact.source == use.source and fact.group.has(axis))
+      else panic("no such fact")
+    others = fact.group.filter(other => other != axis)
+    divisor = product(others.map(other => {
+      group.origins[at + 1 + (traced[at + 1..].find(other) else panic("it's left out"))].use.size
+    }))
+
+    expect needed.has(axis) and divisor > 0 and divisor * use.size == fact.size
+    expect origin.group_size == if others.is_empty() { none } else { some(fact.size) }
+    needed.extend(others)
+
+    is_factor = blamed.group.has(axis)
+    if is_factor { expect group.known.has(use) } else { spans += places([use.source]) }
+    if not others.is_empty() {
+      message.add("; {use.name} is {use.size} because {worded(use.source)} has size {fact.size}")
+    } else if not is_factor {
+      message.add(match use.source {
+        :number(span) => "; {use.size} is in the expression at byte {span.start}"
+        else => "; {use.name} is {use.size} in {worded(use.source)}"
+      })
+    }
+  }
+
+  expect traced.sorted() == needed.keys().sorted()
+  (message, spans)
+}
+
+fn Call.axis_of(self, use: Use) -> Int {
+  if use.source is not :number(_) { return names.find(use.name) else panic("no such name") }
+  fact = @facts().first_where(fact => fact.source == use.source) else panic("no such number")
+  fact.group[0]
 }
 
 fn known_product(group: BadGroup) -> Int { product(group.known.map(use => use.size)) }
@@ -259,6 +302,7 @@ test "every error about sizes is true, and points to each place that it rests on
 
   for seed in u32(0)..1_000 {
     outcomes.increment(check_outcome(damaged_call(seed, random_case(seed, are_arrays_alike: true))))
+    outcomes.increment(check_outcome(damaged_call(seed, random_chain(seed))))
   }
 
   // Each kind has to come up often enough to be tested.
