@@ -9,8 +9,9 @@ import ./src/errors
 import ./src/figures { cost_of, is_peak_of, stays_within }
 import ./src/layout
 import ./src/meaning {
-  are_only_sizes, are_right_sizes, is_first_disagreement, is_first_repeat, is_in_two_arrays,
-  is_real, no_sizes_fit, only_rearranges, output_shape_of, shares_a_number,
+  are_only_sizes, are_right_sizes, has_shown_sizes, is_first_disagreement, is_first_repeat,
+  is_in_two_arrays, is_real, no_sizes_fit, only_rearranges, output_shape_of, shares_a_number,
+  shows_enough,
 }
 import ./src/numbers
 import ./src/orders
@@ -89,6 +90,12 @@ pub fn plan(
     no_sizes_fit(parsed, input_shapes, given)
   }
 
+  // An error about a group shows sizes that the call has, and no change to the others would help.
+  claim if fails :group_mismatch(group) | :uneven_split(group)
+      and syntax.parse(expression) returns parsed {
+    has_shown_sizes(group, input_shapes, given) and shows_enough(group, parsed, input_shapes)
+  }
+
   // No size is a guess, since no other would have fitted.
   claim if succeeds and syntax.parse(expression) returns parsed {
     are_only_sizes(result.sizes, parsed, input_shapes, given)
@@ -141,6 +148,7 @@ pub fn plan(
   laid_out = layout.lay_out(written, input_shapes, given)
   proof plan_proofs.stated_uses_are_real(written, input_shapes, given, laid_out)
   proof plan_proofs.no_sizes_fit_if_unsolvable(written, input_shapes, given, laid_out)
+  proof plan_proofs.explanations_show_enough(written, input_shapes, given, laid_out)
   solution = solver.solve(laid_out.equations)
   chosen = orders.Problem { input_shapes, layout: laid_out, sizes: solution }.choose(order, limit)
 

@@ -1,7 +1,7 @@
 // What an expression says about sizes and shapes, for the claims of `plan`. It's worded from the
 // notation alone, and calls none of the code that it judges.
 
-import ./errors { EllipsisUse, Span, Use }
+import ./errors { BadGroup, EllipsisUse, Origin, Source, Span, Use }
 import ./shapes { product }
 import ./syntax { Expression, Item, Pattern, Term, Word }
 
@@ -38,6 +38,44 @@ pub spec fn are_only_sizes(
 
 pub spec fn no_sizes_fit(expression: Expression, shapes: [List<Int>], given: [(Str, Int)]) -> Bool {
   every sizes: Map<Text, Int> { not are_right_sizes(sizes, expression, shapes, given) }
+}
+
+// Whether no sizes would fit any call that has the sizes that the error shows, whatever its other
+// axes' sizes and its other given sizes are.
+pub spec fn shows_enough(group: BadGroup, expression: Expression, shapes: [List<Int>]) -> Bool {
+  every others: List<List<Int>> {
+    every given: List<(Str, Int)> {
+      if have_same_ranks(shapes, others) and has_shown_sizes(group, others, given) {
+        no_sizes_fit(expression, others, given)
+      }
+    }
+  }
+}
+
+pub spec fn have_same_ranks(shapes: [List<Int>], others: [List<Int>]) -> Bool {
+  shapes.size == others.size and every input, shape in shapes { shape.size == others[input].size }
+}
+
+// Whether a call has each size that the error shows, at the place that it's said to be.
+pub spec fn has_shown_sizes(group: BadGroup, shapes: [List<Int>], given: [(Str, Int)]) -> Bool {
+  has_size_at(group.source, group.size, shapes)
+    and every origin in group.origins { has_origin(origin, shapes, given) }
+}
+
+pub spec fn has_origin(origin: Origin, shapes: [List<Int>], given: [(Str, Int)]) -> Bool {
+  size = origin.group_size else origin.use.size
+  if origin.use.source is :given {
+    any (name, given_size) in given { name == origin.use.name and given_size == size }
+  } else {
+    has_size_at(origin.use.source, size, shapes)
+  }
+}
+
+// This says nothing of a source that isn't in the shapes.
+pub spec fn has_size_at(source: Source, size: Int, shapes: [List<Int>]) -> Bool {
+  :input(place) = source else return true
+  shape = shapes.get(place.input) else return false
+  shape.get(place.axis) == size
 }
 
 pub spec fn output_shape_of(

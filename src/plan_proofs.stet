@@ -1,21 +1,22 @@
 // Carries what's proved of the solver's equations over to the expression that the caller wrote.
 
-import ./errors { Use }
+import ./errors { BadGroup, Use }
 import ./layout {
   Axis, Equation, Group, Layout, has_equation, has_every_equation, has_groups_of,
-  has_no_unasked_repeat, has_only_true_equations, has_number_equations, item_groups, names_match,
-  pattern_groups, term_axes,
+  has_no_unasked_repeat, has_only_true_equations, has_number_equations, is_true, item_groups,
+  names_match, pattern_groups, term_axes,
 }
 import ./meaning {
   are_lined_up, are_only_sizes, are_right_sizes, covered_in, from_end, group_size, has_name,
-  is_bare_ellipsis, is_real, is_whole_axis, is_within, longest_before, longest_covered,
-  only_rearranges, mentions, no_sizes_fit, output_shape_of, shape_of, word_size,
+  has_origin, has_shown_sizes, has_size_at, have_same_ranks, shows_enough, is_bare_ellipsis,
+  is_real, is_whole_axis, is_within, longest_before, longest_covered, only_rearranges, mentions,
+  no_sizes_fit, output_shape_of, shape_of, word_size,
 }
 import ./planner { keeps_every_axis, lacks_only_ones }
-import ./shapes { last_factor_is_forced, product, product_of_join }
+import ./shapes { product, product_of_join }
 import ./solver {
-  Guess, Sizes, are_names_of, axis_size, is_derived, is_stated, is_unsolvable, satisfies, settles,
-  solved_shape,
+  Guess, Sizes, are_names_of, axis_size, explains, is_derived, is_origin, is_stated, is_unsolvable,
+  satisfies, settled_size_is_forced, settles, solved_shape,
 }
 import ./syntax { Expression, Item, Term }
 
@@ -346,15 +347,124 @@ proof fn right_sizes_meet_equations(
   claim every equation in layout.equations {
     product(equation.axes.map(axis => axis_size(axis, sizes, covered))) == equation.size
   } by {
-    if equation.source is :input(place) {
-      shape_of_groups(
-        expression.inputs[place.input].items,
-        axis => axis_size(axis, sizes, covered),
-        sizes,
-        covered_in(place.input, expression.inputs, shapes),
-      )
-    }
+    right_sizes_meet_equation(expression, shapes, given, equation, sizes)
   }
+}
+
+proof fn right_sizes_meet_equation(
+  expression: Expression,
+  shapes: [List<Int>],
+  given: [(Str, Int)],
+  equation: Equation,
+  sizes: Map<Text, Int>,
+) {
+  spec covered = longest_covered(expression.inputs, shapes)
+
+  require Size.of(covered.size) is not none
+  require is_true(equation, expression.inputs, shapes, given)
+  require are_right_sizes(sizes, expression, shapes, given)
+
+  claim product(equation.axes.map(axis => axis_size(axis, sizes, covered))) == equation.size
+
+  :input(place) = equation.source else return
+  shape_of_groups(
+    expression.inputs[place.input].items,
+    axis => axis_size(axis, sizes, covered),
+    sizes,
+    covered_in(place.input, expression.inputs, shapes),
+  )
+}
+
+pub proof fn explanations_show_enough(
+  expression: Expression,
+  shapes: [List<Int>],
+  given: [(Str, Int)],
+  layout: Layout,
+) {
+  require has_only_true_equations(layout, expression, shapes, given)
+  claim every group: BadGroup {
+    if explains(group, layout.equations) {
+      has_shown_sizes(group, shapes, given) and shows_enough(group, expression, shapes)
+    }
+  } by {
+    explanation_shows_enough(group, expression, shapes, given, layout)
+  }
+}
+
+proof fn explanation_shows_enough(
+  group: BadGroup,
+  expression: Expression,
+  shapes: [List<Int>],
+  given: [(Str, Int)],
+  layout: Layout,
+) {
+  require has_only_true_equations(layout, expression, shapes, given),
+    explains(group, layout.equations)
+  claim has_shown_sizes(group, shapes, given)
+  claim shows_enough(group, expression, shapes)
+
+  prove every others: List<List<Int>> {
+    every other_given: List<(Str, Int)> {
+      every sizes: Map<Text, Int> {
+        if have_same_ranks(shapes, others) and has_shown_sizes(group, others, other_given) {
+          not are_right_sizes(sizes, expression, others, other_given)
+        }
+      }
+    }
+  } by {
+    shown_sizes_rule_out(group, expression, shapes, given, layout, others, other_given, sizes)
+  }
+}
+
+proof fn shown_sizes_rule_out(
+  group: BadGroup,
+  expression: Expression,
+  shapes: [List<Int>],
+  given: [(Str, Int)],
+  layout: Layout,
+  others: [List<Int>],
+  other_given: [(Str, Int)],
+  sizes: Map<Text, Int>,
+) {
+  require has_only_true_equations(layout, expression, shapes, given),
+    explains(group, layout.equations)
+  require have_same_ranks(shapes, others), has_shown_sizes(group, others, other_given)
+  require Size.of(longest_covered(expression.inputs, others).size) is not none
+  claim not are_right_sizes(sizes, expression, others, other_given)
+
+  if not are_right_sizes(sizes, expression, others, other_given) { return }
+  guess = Guess { named: sizes, covered: longest_covered(expression.inputs, others) }
+  prove every equation in layout.equations {
+    if (equation.source == group.source
+          and equation.size == group.size
+          and equation.axes is not [:name(_)])
+        or group.origins.any(origin => is_origin(origin, equation)) {
+      guess.size_of(equation.axes) == equation.size
+    }
+  } by {
+    prove has_size_at(equation.source, equation.size, others)
+    stays_true(equation, expression, shapes, given, others, other_given)
+    right_sizes_meet_equation(expression, others, other_given, equation, sizes)
+  }
+
+  prove guess.meets_origins(group.origins, layout.equations)
+}
+
+proof fn stays_true(
+  equation: Equation,
+  expression: Expression,
+  shapes: [List<Int>],
+  given: [(Str, Int)],
+  others: [List<Int>],
+  other_given: [(Str, Int)],
+) {
+  require is_true(equation, expression.inputs, shapes, given), have_same_ranks(shapes, others)
+  require has_size_at(equation.source, equation.size, others)
+  require if equation.source is :given {
+    any (name, size) in other_given { equation.axes == [:name(name)] and equation.size == size }
+  }
+
+  claim is_true(equation, expression.inputs, others, other_given)
 }
 
 // Any sizes that meet the equations agree with the first `count` that the solver found.
@@ -377,15 +487,7 @@ proof fn only_solution(
   known = solution.entry_list()[..count - 1]
   last = solution.entry_list()[count - 1]
   equation = equations.first_where(each => settles(each, last.key, last.value, known)) else return
-  at = equation.axes.find(last.key) else return
-  found = equation.axes.map(axis => solution.get(axis)?.size else 1)
-  only_place(equation.axes, at)
-  last_factor_is_forced(found, equation.axes.map(size_of), at)
-}
-
-proof fn only_place(axes: [Axis], at: Int) {
-  require 0 <= at < axes.size, axes.count_of(axes[at]) == 1
-  claim every i, axis in axes { i == at or axis != axes[at] }
+  settled_size_is_forced(equation, solution, count - 1, size_of)
 }
 
 pub proof fn rearranging_keeps_every_axis(

@@ -7,7 +7,7 @@ part solver_proofs
 import ./errors { BadGroup, Error, Origin, Use }
 import ./layout { Axis, Equation }
 import ./meaning { from_end }
-import ./shapes { element_count, product, split }
+import ./shapes { element_count, last_factor_is_forced, product, split }
 
 pub type Sizes = Map<Axis, Use>
 
@@ -78,13 +78,19 @@ pub fn solve(equations: [Equation]) -> Sizes fails Error {
     is_unsolvable(equations)
   }
 
+  // An error about a group shows enough of the equations to prove that.
+  claim if fails :group_mismatch(group) | :uneven_split(group) { explains(group, equations) }
+
   claim never fails :shared_number(_, _, _) | :over_limit(_) | :ellipsis_conflict(_, _)
   claim never fails :unasked_repeat(_, _)
 
   // Lone axes go first, so that a conflict between two of them isn't blamed on a group.
   ordered = equations.sorted_by(equation => equation.axes.size > 1)
   (sizes, reasons) = infer(ordered)
-  for equation in ordered { check(equation, sizes, reasons) }
+  for equation in ordered {
+    proof traces_explain(equation, equations, sizes, reasons)
+    check(equation, sizes, reasons)
+  }
 
   // This comes last, since a group may only be short of sizes because of one of those errors.
   for equation in ordered {
@@ -118,6 +124,7 @@ pub fn named_sizes(sizes: Sizes) -> Map<Text, Int> {
 fn infer(equations: [Equation]) -> (Sizes, List<read Equation>) {
   claim is_derived(result.0.entry_list(), equations)
   claim are_forced(result.0, equations)
+  claim are_reasons(result.1, result.0) and every reason in result.1 { equations.has(reason) }
   claim every axis, use in result.0 {
     if axis is :name(name) { use.name == name }
   }
@@ -149,6 +156,7 @@ fn infer(equations: [Equation]) -> (Sizes, List<read Equation>) {
   for pass in 0..equations.size {
     invariant is_derived(sizes.entry_list(), equations)
     invariant are_forced(sizes, equations)
+    invariant are_reasons(reasons, sizes) and every reason in reasons { equations.has(reason) }
     invariant every axis, use in sizes {
       if axis is :name(name) { use.name == name }
     }
@@ -173,7 +181,10 @@ fn infer(equations: [Equation]) -> (Sizes, List<read Equation>) {
     prove product(known_sizes(equation, sizes)) != 0
     prove settles(equation, axis, use, sizes.entry_list())
     proof last_size_is_forced(equation, sizes, axis, size)
+    spec before = sizes
+    spec found = use
     sizes[axis] = use
+    proof new_size_has_reason(reasons, equation, before, sizes, axis, found)
     reasons.push(equation)
     prove is_derived(sizes.entry_list(), equations)
 
@@ -192,6 +203,11 @@ fn infer(equations: [Equation]) -> (Sizes, List<read Equation>) {
 
 // Fails if the sizes that are known can't meet the equation.
 fn check(equation: Equation, sizes: Sizes, reasons: [read Equation]) fails Error {
+  proved require are_reasons(reasons, sizes)
+  claim if fails :group_mismatch(group) | :uneven_split(group) {
+    is_traced(group, equation, sizes, reasons) and equation.axes is not [:name(_)]
+  }
+
   claim if succeeds and equation.axes.all(axis => sizes.has(axis)) { satisfies(sizes, equation) }
   claim if fails { contradicts(sizes, equation) }
   claim if fails :conflict(first, second) {
@@ -204,18 +220,13 @@ fn check(equation: Equation, sizes: Sizes, reasons: [read Equation]) fails Error
 
   known = known_sizes(equation, sizes)
   unknown = unknown_axes(equation, sizes)
-  proof unknown_axes_make_up_the_rest(equation, sizes)
-  prove every guess: Guess {
-    if unknown is [axis] {
-      guess.size_of(unknown) == axis_size(axis, guess.named, guess.covered)
-    }
-  }
-
   if unknown.size == 1 and split(equation.size, known) is :impossible {
+    proof uneven_split_contradicts(equation, sizes)
     fail :uneven_split(blame(equation, sizes, reasons))
   }
 
   if unknown.size > 0 or element_count(known) == equation.size { return }
+  proof mismatch_contradicts(equation, sizes)
   if equation.axes is [:name(name)] and sizes.get(:name(name)) is some(first) {
     fail :conflict(first, Use { name, size: equation.size, source: equation.source })
   }
@@ -244,13 +255,27 @@ fn describe(equation: Equation, sizes: Sizes) -> BadGroup {
 // Describes a group with all that its known sizes were worked out from. A size only rests on those
 // that were found before it, so one pass back through them finds each just once.
 fn blame(equation: Equation, sizes: Sizes, reasons: [read Equation]) -> BadGroup {
+  proved require are_reasons(reasons, sizes)
+  claim is_traced(result, equation, sizes, reasons)
+
   var needed = Set.of(equation.axes), origins = List<Origin>()
   for at, entry in reverse sizes.entry_list() {
+    invariant are_from(origins, reasons)
+    invariant every guess: Guess {
+      if guess.meets_origins(origins, reasons)
+          and guess.agrees_on_needed(needed, sizes.entry_list()[..at]) {
+        guess.agrees_on(equation.axes, sizes)
+      }
+    }
+
     if not needed.has(entry.key) { continue }
     reason = reasons.get(at) else panic("every size has a reason")
     needed.extend(reason.axes)
     group_size = if reason.axes.size > 1 { some(reason.size) } else { none }
-    origins.push(Origin { use: entry.value, group_size })
+    origin = Origin { use: entry.value, group_size }
+    prove is_origin(origin, reason)
+    proof reason_forces_size(reason, sizes, at)
+    origins.push(origin)
   }
 
   BadGroup { ..describe(equation, sizes), origins }

@@ -25,6 +25,12 @@ spec fn Guess.agrees_with(self, sizes: Sizes) -> Bool {
   every axis, use in sizes { axis_size(axis, @named, @covered) == use.size }
 }
 
+spec fn Guess.agrees_on(self, axes: [Axis], sizes: Sizes) -> Bool {
+  every axis in axes {
+    if sizes.get(axis) is some(use) { axis_size(axis, @named, @covered) == use.size }
+  }
+}
+
 pub spec fn is_unsolvable(equations: [Equation]) -> Bool {
   every guess: Guess { not guess.solves(equations) }
 }
@@ -39,8 +45,216 @@ spec fn are_forced(sizes: Sizes, equations: [Equation]) -> Bool {
 // Whether these sizes leave no way to meet the equation.
 spec fn contradicts(sizes: Sizes, equation: Equation) -> Bool {
   every guess: Guess {
-    if guess.agrees_with(sizes) { guess.size_of(equation.axes) != equation.size }
+    if guess.agrees_on(equation.axes, sizes) { guess.size_of(equation.axes) != equation.size }
   }
+}
+
+// Whether the error only shows these equations, and no sizes could meet those that it shows.
+pub spec fn explains(group: BadGroup, equations: [Equation]) -> Bool {
+  are_from(group.origins, equations) and any blamed in equations {
+    blamed.source == group.source
+      and blamed.size == group.size
+      and blamed.axes is not [:name(_)]
+      and every guess: Guess {
+        if guess.meets_origins(group.origins, equations) {
+          guess.size_of(blamed.axes) != blamed.size
+        }
+      }
+  }
+}
+
+// Whether the error is about this equation, and its origins are enough to fix the known sizes
+// there.
+spec fn is_traced(group: BadGroup, equation: Equation, sizes: Sizes, reasons: [Equation]) -> Bool {
+  group.source == equation.source
+    and group.size == equation.size
+    and are_from(group.origins, reasons)
+    and every guess: Guess {
+      if guess.meets_origins(group.origins, reasons) { guess.agrees_on(equation.axes, sizes) }
+    }
+}
+
+proof fn traces_explain(
+  equation: Equation,
+  equations: [Equation],
+  sizes: Sizes,
+  reasons: [Equation],
+) {
+  require equations.has(equation), every reason in reasons { equations.has(reason) }
+  claim every group: BadGroup {
+    if is_traced(group, equation, sizes, reasons)
+        and contradicts(sizes, equation)
+        and equation.axes is not [:name(_)] {
+      explains(group, equations)
+    }
+  } by {
+    prove every guess: Guess {
+      if guess.meets_origins(group.origins, equations) {
+        guess.size_of(equation.axes) != equation.size
+      }
+    } by {
+      prove guess.meets_origins(group.origins, reasons)
+    }
+  }
+}
+
+spec fn are_from(origins: [Origin], equations: [Equation]) -> Bool {
+  every origin in origins {
+    any equation in equations { is_origin(origin, equation) }
+  }
+}
+
+// Whether the origin has this equation's place and size. Given sizes differ only in their names.
+pub spec fn is_origin(origin: Origin, equation: Equation) -> Bool {
+  origin.use.source == equation.source
+    and (origin.group_size else origin.use.size) == equation.size
+    and if equation.axes is [:name(name)] { origin.use.name == name }
+}
+
+pub spec fn Guess.meets_origins(self, origins: [Origin], equations: [Equation]) -> Bool {
+  every equation in equations {
+    if origins.any(origin => is_origin(origin, equation)) {
+      @size_of(equation.axes) == equation.size
+    }
+  }
+}
+
+spec fn Guess.agrees_on_needed(self, needed: Set<Axis>, found: [MapEntry<Axis, Use>]) -> Bool {
+  every entry in found {
+    if needed.has(entry.key) { axis_size(entry.key, @named, @covered) == entry.value.size }
+  }
+}
+
+// Whether each size came from the equation at its position, and from sizes before it.
+spec fn are_reasons(reasons: [Equation], sizes: Sizes) -> Bool {
+  reasons.size == sizes.size and every at, entry in sizes.entry_list() {
+    settles(reasons[at], entry.key, entry.value, sizes.entry_list()[..at])
+      and satisfies(sizes, reasons[at])
+      and if entry.key is :name(name) { entry.value.name == name }
+  }
+}
+
+proof fn new_size_has_reason(
+  reasons: [Equation],
+  equation: Equation,
+  before: Sizes,
+  after: Sizes,
+  axis: Axis,
+  use: Use,
+) {
+  require are_reasons(reasons, before), settles(equation, axis, use, before.entry_list())
+  require equation.axes.filter(each => not before.has(each)) == [axis]
+  require product(equation.axes.map(each => before.get(each)?.size else 1)) * use.size
+    == equation.size
+  require if axis is :name(name) { use.name == name }
+  require after.entry_list() == before.entry_list() + [MapEntry { key: axis, value: use }]
+  require every other: Axis {
+    after.get(other) == if other == axis { some(use) } else { before.get(other) }
+  }
+
+  claim are_reasons(reasons + [equation], after)
+
+  prove every reason in reasons { satisfies(after, reason) } by {
+    prove satisfies(before, reason)
+    prove reason.axes.map(each => after.get(each)?.size else 1)
+      == reason.axes.map(each => before.get(each)?.size else 1)
+  }
+
+  product_with_new_size(equation.axes, before, after, axis, use)
+  prove satisfies(after, equation)
+}
+
+proof fn product_with_new_size(axes: [Axis], before: Sizes, after: Sizes, axis: Axis, use: Use) {
+  require not before.has(axis), axes.count_of(axis) <= 1
+  require every other: Axis {
+    after.get(other) == if other == axis { some(use) } else { before.get(other) }
+  }
+
+  claim product(axes.map(each => after.get(each)?.size else 1))
+    == product(axes.map(each => before.get(each)?.size else 1))
+      * if axes.has(axis) { use.size } else { 1 }
+
+  if not axes.is_empty() {
+    product_with_new_size(axes[..axes.size - 1], before, after, axis, use)
+  }
+}
+
+proof fn reason_forces_size(reason: Equation, sizes: Sizes, at: Int) {
+  require 0 <= at < sizes.size, satisfies(sizes, reason)
+  require settles(
+    reason,
+    sizes.entry_list()[at].key,
+    sizes.entry_list()[at].value,
+    sizes.entry_list()[..at],
+  )
+  claim every guess: Guess {
+    if guess.size_of(reason.axes) == reason.size and every entry in sizes.entry_list()[..at] {
+      if reason.axes.has(entry.key) {
+        axis_size(entry.key, guess.named, guess.covered) == entry.value.size
+      }
+    } {
+      axis_size(sizes.entry_list()[at].key, guess.named, guess.covered)
+        == sizes.entry_list()[at].value.size
+    }
+  } by {
+    settled_size_is_forced(reason, sizes, at, axis => axis_size(axis, guess.named, guess.covered))
+  }
+}
+
+// Any sizes that meet an equation, and agree on its other axes, agree on the one that it settled.
+pub proof fn settled_size_is_forced(
+  equation: Equation,
+  sizes: Sizes,
+  at: Int,
+  size_for: fn(Axis) -> Int,
+) {
+  spec found = sizes.entry_list()
+
+  require 0 <= at < found.size, settles(equation, found[at].key, found[at].value, found[..at])
+  require satisfies(sizes, equation), product(equation.axes.map(size_for)) == equation.size
+  require every entry in found[..at] {
+    if equation.axes.has(entry.key) { size_for(entry.key) == entry.value.size }
+  }
+
+  claim size_for(found[at].key) == found[at].value.size
+
+  place = equation.axes.find(found[at].key) else return
+  only_place(equation.axes, place)
+  last_factor_is_forced(
+    equation.axes.map(axis => sizes.get(axis)?.size else 1),
+    equation.axes.map(size_for),
+    place,
+  )
+}
+
+proof fn only_place(axes: [Axis], at: Int) {
+  require 0 <= at < axes.size, axes.count_of(axes[at]) == 1
+  claim every i, axis in axes { i == at or axis != axes[at] }
+}
+
+proof fn uneven_split_contradicts(equation: Equation, sizes: Sizes) {
+  spec known = product(equation.axes.map(axis => sizes.get(axis)?.size else 1))
+
+  require every size: Int { known * size != equation.size }
+  require equation.axes.filter(axis => not sizes.has(axis)).size == 1
+
+  claim contradicts(sizes, equation)
+
+  unknown = equation.axes.filter(axis => not sizes.has(axis))
+  prove every guess: Guess {
+    if guess.agrees_on(equation.axes, sizes) { guess.size_of(equation.axes) != equation.size }
+  } by {
+    known_times_unknown(equation.axes, sizes, guess)
+    prove guess.size_of(unknown) == axis_size(unknown[0], guess.named, guess.covered)
+  }
+}
+
+proof fn mismatch_contradicts(equation: Equation, sizes: Sizes) {
+  require equation.axes.filter(axis => not sizes.has(axis)).is_empty()
+  require product(equation.axes.map(axis => sizes.get(axis)?.size else 1)) != equation.size
+  claim contradicts(sizes, equation)
+
+  unknown_axes_make_up_the_rest(equation, sizes)
 }
 
 proof fn last_size_is_forced(equation: Equation, sizes: Sizes, axis: Axis, size: Int) {
@@ -60,7 +274,7 @@ proof fn last_size_is_forced(equation: Equation, sizes: Sizes, axis: Axis, size:
 
 proof fn unknown_axes_make_up_the_rest(equation: Equation, sizes: Sizes) {
   claim every guess: Guess {
-    if guess.agrees_with(sizes) {
+    if guess.agrees_on(equation.axes, sizes) {
       guess.size_of(equation.axes)
         == product(equation.axes.map(axis => sizes.get(axis)?.size else 1))
           * guess.size_of(equation.axes.filter(axis => not sizes.has(axis)))
@@ -71,7 +285,7 @@ proof fn unknown_axes_make_up_the_rest(equation: Equation, sizes: Sizes) {
 }
 
 proof fn known_times_unknown(axes: [Axis], sizes: Sizes, guess: Guess) {
-  require guess.agrees_with(sizes)
+  require guess.agrees_on(axes, sizes)
   claim guess.size_of(axes)
     == product(axes.map(axis => sizes.get(axis)?.size else 1))
       * guess.size_of(axes.filter(axis => not sizes.has(axis)))
