@@ -442,29 +442,8 @@ proof fn shown_sizes_rule_out(
       guess.size_of(equation.axes) == equation.size
     }
   } by {
-    prove has_size_at(equation.source, equation.size, others)
-    stays_true(equation, expression, shapes, given, others, other_given)
     right_sizes_meet_equation(expression, others, other_given, equation, sizes)
   }
-
-  prove guess.meets_origins(group.origins, layout.equations)
-}
-
-proof fn stays_true(
-  equation: Equation,
-  expression: Expression,
-  shapes: [List<Int>],
-  given: [(Str, Int)],
-  others: [List<Int>],
-  other_given: [(Str, Int)],
-) {
-  require is_true(equation, expression.inputs, shapes, given), have_same_ranks(shapes, others)
-  require has_size_at(equation.source, equation.size, others)
-  require if equation.source is :given {
-    any (name, size) in other_given { equation.axes == [:name(name)] and equation.size == size }
-  }
-
-  claim is_true(equation, expression.inputs, others, other_given)
 }
 
 // Any sizes that meet the equations agree with the first `count` that the solver found.

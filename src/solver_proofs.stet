@@ -87,14 +87,6 @@ proof fn traces_explain(
         and equation.axes is not [:name(_)] {
       explains(group, equations)
     }
-  } by {
-    prove every guess: Guess {
-      if guess.meets_origins(group.origins, equations) {
-        guess.size_of(equation.axes) != equation.size
-      }
-    } by {
-      prove guess.meets_origins(group.origins, reasons)
-    }
   }
 }
 
@@ -155,13 +147,11 @@ proof fn new_size_has_reason(
   claim are_reasons(reasons + [equation], after)
 
   prove every reason in reasons { satisfies(after, reason) } by {
-    prove satisfies(before, reason)
     prove reason.axes.map(each => after.get(each)?.size else 1)
       == reason.axes.map(each => before.get(each)?.size else 1)
   }
 
   product_with_new_size(equation.axes, before, after, axis, use)
-  prove satisfies(after, equation)
 }
 
 proof fn product_with_new_size(axes: [Axis], before: Sizes, after: Sizes, axis: Axis, use: Use) {
@@ -253,8 +243,6 @@ proof fn mismatch_contradicts(equation: Equation, sizes: Sizes) {
   require equation.axes.filter(axis => not sizes.has(axis)).is_empty()
   require product(equation.axes.map(axis => sizes.get(axis)?.size else 1)) != equation.size
   claim contradicts(sizes, equation)
-
-  unknown_axes_make_up_the_rest(equation, sizes)
 }
 
 proof fn last_size_is_forced(equation: Equation, sizes: Sizes, axis: Axis, size: Int) {
