@@ -1,6 +1,6 @@
 // Checks the quick search, which is for more than ten inputs.
 
-import axes { OverLimit }
+import axes { Order, OverLimit }
 import random
 import /demo/grid { Grid, carry_out }
 import ./cases { product, random_network }
@@ -86,4 +86,33 @@ test "with many inputs, both orders give the same elements" {
   }
 
   expect reordered > 250
+}
+
+// Eleven matrices from a0 to a11, whose even axes are 1,000 and odd ones are 2.
+const matrices: List<Text> = List.filled_by(11, at => "a{at} a{at + 1}")
+
+fn plan_matrices(patterns: [Text], output: Str, limit: Int?, order: Order) -> axes.Plan {
+  shapes = patterns.map(pattern => pattern.words().map(name => {
+    if (name[1..].to_int() else panic("it's numbered")) % 2 == 0 { 1_000 } else { 2 }
+  }))
+
+  axes.plan("{patterns.join(", ")} -> {output}", shapes, [], limit, order)
+}
+
+fn limit_message(order: Order) -> Text {
+  _ = plan_matrices(matrices, "a0 a11", 2_000, order) catch error {
+    expect error is :over_limit(over) and over.limit == 2_000 and over.needed == 1_000_000
+    return "{error}"
+  }
+
+  "accepted"
+}
+
+test "a quick search's error for a limit says that another order may need less" {
+  plain = "the limit on an array's elements is 2000, but a plan needs 1000000"
+  expect limit_message(:left_to_right) == plain
+  expect limit_message(:cheapest) == "{plain}; not every order was tried, and another may need less"
+
+  moved = plan_matrices(matrices[1..] + matrices[..1], "a0 a11", 2_000, :left_to_right)
+  expect moved.cost == 40_000 and moved.peak == 2_000
 }
