@@ -3,7 +3,7 @@
 import axes { Order, OverLimit }
 import random
 import /demo/grid { Grid, carry_out }
-import ./cases { product, random_network }
+import ./cases { Case, product, random_network }
 
 // The patterns of a chain of matrices from a0 on, and then of a vector at its end.
 fn chain(length: Int) -> List<Text> {
@@ -115,4 +115,41 @@ test "a quick search's error for a limit says that another order may need less" 
 
   moved = plan_matrices(matrices[1..] + matrices[..1], "a0 a11", 2_000, :left_to_right)
   expect moved.cost == 40_000 and moved.peak == 2_000
+}
+
+test "a smaller limit suits no order of the inputs, unless the cheapest order's error says it may" {
+  set_time_limit(120s)
+
+  var rng = random.new(0), beaten = 0
+  for seed in 0..300 {
+    case = random_network(u32(seed), 8 + seed % 6, 8 + seed % 11, [2, 2, 3, 10, 30])
+    _ = case.plan(case.shapes(), -1, :cheapest) catch error {
+      :over_limit(over) = error else continue
+      plain = "the limit on an array's elements is -1, but a plan needs {over.needed}"
+      if least_peak_of_shuffles(case, edit rng) < over.needed {
+        expect "{error}".contains("another may need less")
+        beaten += 1
+      }
+
+      expect ("{error}" == plain) == (case.inputs.size <= 10)
+    }
+  }
+
+  expect beaten >= 10
+}
+
+fn least_peak_of_shuffles(case: Case, edit rng: random.Rng) -> Int {
+  var inputs = copy case.inputs, least = Int.max_value()
+  for _ in 0..30 {
+    rng.shuffle(edit inputs)
+    patterns = inputs.map(input => case.expression[input.span.start..input.span.end])
+    expression = "{patterns.join(", ")} -> {case.expression[case.output.span.start..]}"
+    plan = axes.plan(expression, inputs.map(input => case.shape(input))) catch :too_large(_) {
+      continue
+    }
+
+    least = min(least, plan.peak)
+  }
+
+  least
 }
