@@ -48,6 +48,7 @@ None.
 - If left to right ties with the cheapest order on both cost and peak, its steps are the ones returned. The same call always gets the same plan.
 - The quick search for over ten inputs gives up, and leaves just left to right, if it meets an array that's too large or has looked at a million axes plus eight for each in the inputs.
 - A peak may equal the limit. A limit of 0 or less is an ordinary limit.
+- For the cheapest order of over ten inputs, the error for a limit always adds that not every order was tried, and that another may need less.
 - Every other error comes before the one for a limit. A call for the cheapest order is only too large if every order that's tried is, and it then gets left to right's error.
 - An error's message shows a control or invisible character in a given name as �. `explain` does the same for a control character in the expression, and shows a fault that has no width on a ◌.
 - Errors count inputs, axes and bytes from 0.

@@ -143,6 +143,11 @@ pub fn plan(
   // Only a call with a limit is refused for one, and it's told that limit and a higher one.
   claim if fails :over_limit(over) { limit == over.limit and over.needed > over.limit }
 
+  // It's told that another order may need less just when it had a quick search.
+  claim if fails :over_limit(over) {
+    over.may_need_less == (order is :cheapest and input_shapes.size > 10)
+  }
+
   written = syntax.parse(expression)
   numbers.check_unshared(written)
   laid_out = layout.lay_out(written, input_shapes, given)

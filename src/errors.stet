@@ -53,7 +53,12 @@ pub data WrongInputCount { expected: Size, actual: Size }
 pub data WrongRank { input: Size, shape: List<Int>, span: Span }
 
 // The caller's limit on the elements in one array, and one with which the call would get a plan.
-pub data OverLimit { limit: Int, needed: Int }
+pub data OverLimit {
+  limit: Int,
+  needed: Int,
+  // The call was for the cheapest order, but had too many inputs for every order to be tried.
+  may_need_less: Bool = false,
+}
 
 pub type Error =
   | syntax(SyntaxProblem, Span)
@@ -187,12 +192,17 @@ pub Error is Shown {
       :too_large(sizes) => "the sizes {sizes} make more elements than an Int can count"
       :over_limit(over) =>
         "the limit on an array's elements is {over.limit}, but a plan needs {over.needed}"
+          + over.caveat()
     }
   }
 }
 
 fn contrast(first: EllipsisUse, second: EllipsisUse) -> Text {
   "... is {first.sizes} in input {first.input}, but {second.sizes} in input {second.input}"
+}
+
+fn OverLimit.caveat(self) -> Str {
+  if @may_need_less { "; not every order was tried, and another may need less" } else { "" }
 }
 
 // A given name hasn't been through the parser, so it may hold anything.

@@ -33,6 +33,9 @@ pub fn Problem.choose(self, order: Order, limit: Int?) -> Candidate fails Error 
   claim succeeds or fails :too_large(_) | :over_limit(_)
   claim if succeeds and limit is some(most) { result.figures.peak <= most }
   claim if fails :over_limit(over) { limit == over.limit and over.needed > over.limit }
+  claim if fails :over_limit(over) {
+    over.may_need_less == (order is :cheapest and not @can_try_every_order())
+  }
 
   // No order does worse than left to right, when that's allowed.
   claim if @left_to_right() returns plain
@@ -46,7 +49,8 @@ pub fn Problem.choose(self, order: Order, limit: Int?) -> Candidate fails Error 
   }
 
   if limit is some(most) and best.figures.peak > most {
-    fail :over_limit(OverLimit { limit: most, needed: best.figures.peak })
+    may_need_less = order is :cheapest and not @can_try_every_order()
+    fail :over_limit(OverLimit { limit: most, needed: best.figures.peak, may_need_less })
   }
 
   best
@@ -64,7 +68,7 @@ fn Problem.cheapest(self, limit: Int?) -> Candidate fails Error {
 }
 
 fn Problem.search(self, limit: Int?) -> Candidate? fails Error {
-  merges = if @layout.inputs.size <= full_search.most_inputs {
+  merges = if @can_try_every_order() {
     try full_search.best_order(@layout, @sizes, limit)
   } else {
     try quick_search.good_order(@layout, @sizes)
@@ -72,6 +76,8 @@ fn Problem.search(self, limit: Int?) -> Candidate? fails Error {
 
   @follow(merges) catch :too_large(_) { return none }
 }
+
+fn Problem.can_try_every_order(self) -> Bool { @layout.inputs.size <= full_search.most_inputs }
 
 fn Problem.follow(self, merges: [Merge]) -> Candidate fails Error {
   claim if succeeds { @is_solved_by(result) }

@@ -60,6 +60,7 @@ test "the cheapest order combines the inputs that have no batch first" {
   expect axes.plan(expression, shapes, limit: 1_599, order: order) fails :over_limit(OverLimit {
     limit: 1_599,
     needed: 1_600,
+    may_need_less: false,
   })
 }
 

@@ -56,7 +56,7 @@ test "a quick search never costs more or loses a plan, and the limit that it ask
     var needed = -1
     _ = case.plan(shapes, -1, :cheapest) catch :over_limit(over) { needed = over.needed }
     expect needed <= free.peak and case.plan(shapes, needed, :cheapest).peak == needed
-    just_under = OverLimit { limit: needed - 1, needed }
+    just_under = OverLimit { limit: needed - 1, needed, may_need_less: true }
     expect case.plan(shapes, needed - 1, :cheapest) fails :over_limit(just_under)
 
     plain = case.plan(shapes) catch :too_large(_) { continue }
@@ -112,6 +112,14 @@ test "a quick search's error for a limit says that another order may need less" 
   plain = "the limit on an array's elements is 2000, but a plan needs 1000000"
   expect limit_message(:left_to_right) == plain
   expect limit_message(:cheapest) == "{plain}; not every order was tried, and another may need less"
+}
+
+test "a quick search can miss by a lot, and reordering the inputs can help" {
+  expect plan_matrices(matrices, "a0 a11", none, :cheapest).cost == 20_000_000
+
+  // The best order takes the first matrix last.
+  rest = plan_matrices(matrices[1..], "a1 a11", none, :cheapest)
+  expect rest.cost + plan_matrices(["a0 a1", "a1 a11"], "a0 a11", none, :cheapest).cost == 24_032
 
   moved = plan_matrices(matrices[1..] + matrices[..1], "a0 a11", 2_000, :left_to_right)
   expect moved.cost == 40_000 and moved.peak == 2_000

@@ -48,6 +48,7 @@ test "a peak may equal the limit, and a limit alone never changes the order" {
   expect axes.plan(triangle, triangle_shapes, limit: 599) fails :over_limit(OverLimit {
     limit: 599,
     needed: 600,
+    may_need_less: false,
   })
 }
 
@@ -55,10 +56,15 @@ test "zero and negative limits have no special meaning" {
   expect axes.plan("h w -> h w c", [[2, 3]], [("c", 4)], limit: 0) fails :over_limit(OverLimit {
     limit: 0,
     needed: 24,
+    may_need_less: false,
   })
 
   expect axes.plan("a -> a", [[0]], limit: 0).peak == 0
-  expect axes.plan("a -> a", [[0]], limit: -1) fails :over_limit(OverLimit { limit: -1, needed: 0 })
+  expect axes.plan("a -> a", [[0]], limit: -1) fails :over_limit(OverLimit {
+    limit: -1,
+    needed: 0,
+    may_need_less: false,
+  })
 }
 
 test "every other error comes before the limit's" {
@@ -123,7 +129,15 @@ test "a limit can rule out the cheapest order, and leave a dearer one" {
   expect figures(cheapest_triangle(500)) == (2_500, 500)
   expect figures(cheapest_triangle(499)) == (3_300, 300)
   expect figures(cheapest_triangle(300)) == (3_300, 300)
-  expect cheapest_triangle(299) fails :over_limit(OverLimit { limit: 299, needed: 300 })
+  expect cheapest_triangle(299) fails :over_limit(OverLimit {
+    limit: 299,
+    needed: 300,
+    may_need_less: false,
+  })
+
+  _ = cheapest_triangle(299) catch error {
+    expect "{error}" == "the limit on an array's elements is 299, but a plan needs 300"
+  }
 }
 
 test "another order may fit when left to right is too large" {
@@ -131,7 +145,7 @@ test "another order may fit when left to right is too large" {
   shapes: List<List<Int>> = [[huge], [huge], [huge], [huge]]
   expect figures(axes.plan("i, j, i, j ->", shapes, order: :cheapest)) == (8_589_934_593, huge)
   expect axes.plan("i, j, i, j ->", shapes, limit: 5, order: :cheapest) fails :over_limit(
-    OverLimit { limit: 5, needed: 4_294_967_296 }
+    OverLimit { limit: 5, needed: 4_294_967_296, may_need_less: false }
   )
   expect axes.plan("i, j, i, j -> i j", shapes, limit: 5, order: :cheapest) fails :too_large(_)
 }
