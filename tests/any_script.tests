@@ -57,6 +57,19 @@ test "either spelling works alone, and both are shown if they meet" {
     """
 }
 
+test "a size that's given for a name's other spelling is told so" {
+  expression = "(\u{e9} b) -> b \u{e9}"
+  expect explained(expression, [[6]], [("e\u{301}", 2)]) == """
+    e\u{301} is typed with different code points in the given sizes and at byte 1
+      (\u{e9} b) -> b \u{e9}
+       ^
+    """
+
+  expect axes.plan(expression, [[6]], [("\u{e9}", 2)]).output_shape == [3, 2]
+  expect explained(expression, [[6]], [("e", 2)])
+    == "a size was given for e, which isn't in the expression\n  {expression}"
+}
+
 test "a name may be a word whose letters carry marks" {
   // Height in Hindi, width in Thai and Tamil, and a French word with its accent typed separately.
   name = each("ऊँचाई", "กว้าง", "அகலம்", "dure\u{301}e")
