@@ -70,6 +70,40 @@ test "a size that's given for a name's other spelling is told so" {
     == "a size was given for e, which isn't in the expression\n  {expression}"
 }
 
+// The name's leftmost use is at byte 2, whether that's in an input or in the output.
+fn expect_given_refused(written: Str, given: Str) {
+  for expression in ["b {written}, {written} -> {written}", "->{written}"] {
+    shapes = expression.cut_text("->").0.split(',').map(input => input.words().map(_ => 2))
+    _ = axes.plan(expression, shapes, [(given, 2)]) catch error {
+      if unicode.nfd(written) == unicode.nfd(given) {
+        expect "{error}".contains("typed with different code points")
+        expect error.spans() == [axes.Span { start: 2, end: 2 + written.size }]
+      } else {
+        expect error == :unused_size(given)
+      }
+
+      continue
+    }
+
+    panic("{expression} was accepted")
+  }
+}
+
+test "a given name is only said to be absent if no spelling of it is there" {
+  set_time_limit(120s)
+
+  // Some of these only look alike, as a full-width letter and its plain form do.
+  for c in characters_where(c => unicode.nfkd("{c}") != "{c}") {
+    name = "a{c}"
+    spellings = Set.of([name, unicode.nfc(name), unicode.nfd(name), unicode.nfkc(name)]).keys()
+    for written in spellings.filter(each => is_name(each)) {
+      for given in spellings.filter(each => each != written) {
+        expect_given_refused(written, given)
+      }
+    }
+  }
+}
+
 test "a name may be a word whose letters carry marks" {
   // Height in Hindi, width in Thai and Tamil, and a French word with its accent typed separately.
   name = each("ऊँचाई", "กว้าง", "அகலம்", "dure\u{301}e")
