@@ -20,7 +20,7 @@ None.
 
 ## Other rules
 - A name is made of letters in any script, the marks on them, the digits 0 to 9 and `_`, and can't start with a digit or a mark. Case matters, and `_` is an ordinary name.
-- An expression has to spell each name one way. Two spellings that Unicode counts as the same text (NFC) are refused, and so are invisible characters. A given size and `plan.sizes` use the expression's spelling.
+- An expression has to spell each name one way. Two spellings that Unicode counts as the same text (NFC) are refused, and so are invisible characters. A given size and `plan.sizes` use the expression's spelling. A size for its other spelling is refused for its different code points, at the name's leftmost use.
 - Names that only look alike, such as Latin `a` and Cyrillic `а`, are two axes.
 - One array can't use a name twice, so diagonals and traces are refused.
 - A number other than 1 is refused if it's in two inputs, or in an input and the output. That includes 0, and numbers inside parentheses. Numbers are compared by value, so `03` is `3`.

@@ -73,6 +73,9 @@ pub type Error =
   | negative_size(Int, Source)
   // A size was given for a name that isn't in the expression.
   | unused_size(Text)
+  // A size was given for this name, which the expression has in different code points. The place is
+  // its leftmost use.
+  | given_spelling(Text, Span)
   // This name is only in the output, and no size was given for it.
   | missing_size(Text, Span)
   | ellipsis_conflict(EllipsisUse, EllipsisUse)
@@ -95,7 +98,7 @@ pub type Error =
 // The parts of the expression that are at fault. A given size isn't written there, so it has none.
 pub fn Error.spans(self) -> List<Span> {
   match self {
-    :syntax(_, span) | :missing_size(_, span) => [span]
+    :syntax(_, span) | :given_spelling(_, span) | :missing_size(_, span) => [span]
     :duplicate_axis(_, first, second) | :two_spellings(_, first, second) => [first, second]
     :shared_number(_, first, second) => [first, second]
     :wrong_rank(wrong) => [wrong.span]
@@ -177,6 +180,9 @@ pub Error is Shown {
         "input {wrong.input} has the shape {wrong.shape}, which is the wrong number of axes"
       :negative_size(size, source) => "a size can't be negative, but there's {size} in {source}"
       :unused_size(name) => "a size was given for {printable(name)}, which isn't in the expression"
+      :given_spelling(name, span) =>
+        "{printable(name)} is typed with different code points in the given sizes and at byte "
+          + "{span.start}"
       :missing_size(name, _) => "{name} isn't in any input, so its size has to be given"
       :ellipsis_conflict(first, second) => contrast(first, second)
       :unasked_repeat(short, longest) =>

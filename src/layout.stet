@@ -320,7 +320,7 @@ fn axis_words(pattern: Pattern) -> Set<Word> {
 // Refuses an output axis that has no size, and a size that has no axis. That's probably a
 // misspelled name, and ignoring it would skip a check that the caller asked for.
 fn check_names(expression: Expression, given: [(Str, Int)]) fails Error {
-  claim succeeds or fails :unused_size(_) | :missing_size(_, _)
+  claim succeeds or fails :unused_size(_) | :given_spelling(_, _) | :missing_size(_, _)
   claim if succeeds { names_match(expression, given) }
 
   var sized = Set<Text>()
@@ -332,7 +332,11 @@ fn check_names(expression: Expression, given: [(Str, Int)]) fails Error {
       has_name(expression, each) and is_sized(each, expression, given)
     }
 
-    if not sized.has(name) and not in_output.has(name) { fail :unused_size(name) }
+    if not sized.has(name) and not in_output.has(name) {
+      span = syntax.find_any_spelling(name, expression) else fail :unused_size(name)
+      fail :given_spelling(name, span)
+    }
+
     sized.add(name)
   }
 

@@ -234,6 +234,18 @@ fn check_spellings(expression: Expression) fails Error {
   }
 }
 
+// The leftmost place that has this name, however it's spelled there.
+pub fn find_any_spelling(name: Str, expression: Expression) -> Span? {
+  wanted = unicode.nfc(name)
+  for pattern in expression.inputs + [expression.output] {
+    for term in pattern.items.flat_map(item => item.terms) {
+      if term.word is :name(written) and unicode.nfc(written) == wanted { return term.span }
+    }
+  }
+
+  none
+}
+
 fn is_at_pattern_end(scanner: scan.Scanner) -> Bool {
   var ahead = copy scanner
   ahead.is_at_end() or ahead.eat(",") or ahead.eat("->")

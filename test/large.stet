@@ -137,6 +137,15 @@ fn plan_in(order: Order) {
     axes.plan("{name} -> {name}", [[7]], order: order).output_shape == [7]
   })
 
+  timed("a given name in its other spelling, after many others", () => {
+    expression = "{names.join(" ")} -> {"\u{e9}".repeat(count)}"
+    _ = axes.plan(expression, [ones], [("e\u{301}".repeat(count), 2)], order: order) catch e {
+      return e is :given_spelling(_, span) and span.end == expression.size
+    }
+
+    false
+  })
+
   timed("10,000 ordinary plans", () => {
     for batch in 0..10_000 {
       plan = axes.plan("batch (h w) c -> batch c h w", [[batch, 20, 3]], [("h", 4)], order: order)
