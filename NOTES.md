@@ -42,7 +42,7 @@ None.
 - Every size in a group has to be known, even if the group is never split. So `(a b) c -> c (a b)` needs a size for `a` or `b`.
 - When a group doesn't match or divide, its error also shows each input axis, number and given size that its known sizes were worked out from, however far back, and no other. Each is shown once, with its size and its source, and those in the expression are among the error's places. If a size could have been found in two ways, only the one that was used is shown.
 - A given size has to name an axis in the expression. It may repeat what a shape says, and is then checked against it.
-- There's no limit on the number of inputs or axes. A plan grows with the inputs times the axes, so a caller who plans strangers' expressions should bound their length.
+- There's no limit on the number of inputs or axes. A plan grows with the inputs times the axes, so a caller who plans strangers' expressions should bound both their length and the shapes' number of axes.
 - Every array in a plan, including those partway through, must have sizes and an element count that fit in an Int. A `matmul` packs its rows, its columns and its summed axes into one size each, so those have to fit even if its arrays are empty. One matrix of an empty batch needn't fit, in either order.
 - In any order, an axis is summed as soon as no other remaining array has it and the output lacks it, and the output's own axes are repeated last.
 - If left to right ties with the cheapest order on both cost and peak, its steps are the ones returned. The same call always gets the same plan.

@@ -37,7 +37,9 @@ mid is 3 in axis 1 of input 0, but 4 in axis 0 of input 1
       ^^^  ^^^
 ```
 
-A failure is an `axes.Error`, with a case for each kind of fault (src/errors.stet). `spans()` gives its places in the expression, in bytes.
+A failure is an `axes.Error`, with a case for each kind of fault (src/errors.stet). `spans()` gives its places in the expression, in bytes. When a group's size doesn't match or divide, the error also shows every input axis, number and given size that the group's known sizes were worked out from.
+
+There's no limit on the number of inputs or axes, and a plan grows with the inputs times the axes. So if you plan calls from strangers, bound both the expression's length and the shapes' number of axes. An ellipsis takes its axes from a shape, so an expression of 4 KB can take seconds and gigabytes on a shape of 10,000 axes. `limit` doesn't prevent that.
 
 ## The notation
 | Expression | Meaning |
@@ -52,6 +54,7 @@ A failure is an `axes.Error`, with a case for each kind of fault (src/errors.ste
 | `h w -> h 1 w ()` | `1` and `()` add or drop an axis of size 1. |
 | `i j, j k -> i k` | Several inputs are multiplied, as in einsum. |
 | `... i j, ... j k -> ... i k` | Ellipses line up from the right, and the output's is the longest. An input with a shorter one lacks the leading axes, as it might lack a named one. So [8, 5] goes with [5] or [], but not with [8]. Nor does it go with [1], since a size of 1 isn't stretched. |
+| `... c, ... c -> ... c` | Every input has just the output's axes, so this asks for no sum or repeat. An ellipsis may then only lack axes of size 1, and [8, 3] with [3] gets an `unasked_repeat` error. To ask for the repeat, write `... c, c -> ... c`, or name the axes that an input lacks, as in `b ..., ... -> b ...`. |
 
 Names that only look alike, such as Latin `a` and Cyrillic `а`, or the micro sign `µ` and Greek `μ`, are two axes. Nothing warns you, and each is summed if the output lacks it.
 
@@ -73,7 +76,15 @@ Put the inputs in a list. Each step replaces `arrays[step.array]` with an array 
 
 Inputs are combined from left to right unless you pass `order: :cheapest`, which can save a great deal. At size 2,000, `i j, j k, k -> i` then costs 8 million and not 8 billion. Sizes, the output's shape and its elements are the same in every order, but floating-point results may round differently.
 - With up to ten inputs, you get the least cost of any order whose arrays fit in an Int and in your limit, and of those the least peak.
-- With more than ten, you may not get the cheapest. A quick search finds one order, starting from the smallest array, and you get the better of that and left to right. An `over_limit` error's `needed` then works, but a smaller limit might suit an order that wasn't tried. Such an order might also fit when you get a `too_large` error.
+- With more than ten, you may not get the cheapest. A quick search finds one order, starting from the smallest array, and you get the better of that and left to right. An `over_limit` error's `needed` then works, but a smaller limit might suit an order that wasn't tried, as its message and `may_need_less` say. Such an order might also fit when you get a `too_large` error.
+
+The quick search can miss by a lot, and reordering the inputs can help. Take the eleven matrices `a0 a1, a1 a2, …, a10 a11 -> a0 a11`, where the even axes are 1,000 and the odd ones are 2.
+
+| Order | Cost | Peak |
+|-|-:|-:|
+| `:cheapest` | 20,000,000 | 1,000,000 |
+| Left to right, with the first input moved to the end | 40,000 | 2,000 |
+| The best | 24,032 | 2,000 |
 
 To bound the peak in either order, pass a limit, as in `axes.plan(expression, shapes, limit: 1_000_000)`. If that's all that prevents a plan, you get an `over_limit` error, with your `limit` and the smallest one that's `needed`.
 
@@ -90,7 +101,7 @@ These rules are proved for either order and any limit. The claims are on `plan` 
 - **A name has one size everywhere.** `plan.sizes` has just the expression's names. With those sizes, each input's pattern gives its shape, each given size is met, and the output's pattern gives `plan.output_shape`.
 - **The ellipses' sizes line up.** Each input's ellipsis covers the last few sizes of the longest, or none. If the output has an ellipsis, it covers them all.
 - **No size is guessed.** No other sizes for the names would have fitted, and each comes from a place where it was the only unknown (`solve` in src/solver.stet).
-- **Nothing is summed or repeated unless you ask.** A plan has no `sum`, `matmul` or `repeat` if every input has just the output's axes, counting those in an ellipsis, and the expression has no number but 1.
+- **Nothing is summed or repeated unless you ask.** A plan has no `sum`, `matmul` or `repeat` if every input is written with just the output's axes, counting an ellipsis as one, and the expression has no number but 1. That holds whatever the shapes.
 - **The cost and the peak are exactly those of the steps.** No cost or count of elements wraps around.
 - **No array has more elements than your limit,** whether it's an input or a step's result.
 - **Asking for the cheapest order never costs more, or loses you a plan,** compared with left to right under the same limit. Its peak may be higher, so pass a limit if that matters. That it's the cheapest of all, with up to ten inputs, is only tested.
@@ -98,10 +109,12 @@ These rules are proved for either order and any limit. The claims are on `plan` 
 
 ### Errors
 - **Sizes are only said to disagree when they do.** After a `conflict`, a `group_mismatch` or an `uneven_split`, there are no sizes for the names that would have fitted.
+- **The sizes in a `group_mismatch` or an `uneven_split` are enough.** Your call has the group's size and the input axes and given sizes in its `origins`, and no change to the other axes' sizes or the other given sizes would get you a plan. That `origins` has nothing more, and that the message and underlines show it all, is only tested.
 - **A `conflict` shows two real uses of one name, with different sizes.** Each is a size that you gave, or an input's axis that the name stands for on its own.
 - **An `ellipsis_conflict` shows two ellipses that really disagree.** It has all the sizes that each covers, and they differ in an axis that lines up, not just in length. Its second input is the leftmost that disagrees with an earlier one, and its first is the leftmost that the second disagrees with.
+- **An `unasked_repeat` is only for an expression that asks for no sum or repeat, and ellipses that line up.** It shows the leftmost input whose ellipsis lacks an axis whose size isn't 1, and the leftmost with the longest ellipsis, with all the sizes that each covers.
 - **Two arrays can't share a number other than 1.** If the text has no other fault, you get a `shared_number` error just when they do, whatever the shapes and the given sizes. You wrote that number at both of the error's places, and the first is in an earlier array than the second.
-- **An `over_limit` gives your limit and a higher one, `needed`.** From left to right, `needed` is the smallest limit that gets a plan. For the cheapest order, it's only tested that `needed` works, and that it's the smallest with up to ten inputs.
+- **An `over_limit` gives your limit and a higher one, `needed`.** From left to right, `needed` is the smallest limit that gets a plan. For the cheapest order, it's only tested that `needed` works, and that it's the smallest with up to ten inputs. `may_need_less` is set just for the cheapest order of over ten inputs.
 
 ### Checks and tests
 **Checked on every call,** before you get the plan. One that failed the check would be a bug, and panics.
@@ -113,13 +126,14 @@ These rules are proved for either order and any limit. The claims are on `plan` 
 |-|-|
 | A plan is found whenever the sizes can be found one at a time, and its steps put each element in its place | tests/model.tests compares 3,000 random expressions with a direct evaluation, in both orders |
 | A shorter ellipsis gives the output that copying its input along the missing axes would | tests/model.tests makes those copies for random calls, in both orders |
+| A shorter ellipsis is refused just when it needs a repeat that wasn't asked for, and never for a limit instead | tests/model.tests, on random expressions whose arrays are alike, and tests/unasked_repeats.tests |
 | With up to ten inputs, the cheapest order has the least cost and then the least peak, left to right wins a tie, `needed` is the smallest limit, and a call is only `too_large` if every order is | tests/every_order.tests tries every order of 9,640 random calls with up to six inputs. For seven to ten, it checks that reversing the inputs changes neither figure |
 | With more, a chain is taken from its vector's end, `needed` works, and the elements are those of left to right | tests/many_inputs.tests |
 | Parsing, and the errors for a wrong expression, rank or name | src/syntax.tests, and tests/mistakes.tests, which makes one mistake in a random expression |
 | A `shared_number` error picks the leftmost pair, and underlines each number as it was written | tests/model.tests, on 3,000 random expressions that may share numbers, and tests/shared_numbers.tests |
-| Names in any script work, a name's two spellings are never two axes, and errors are safe to print | tests/any_script.tests, on Unicode's own lists of characters |
-| Sizes that disagree get a true error, and its message, `spans()` and `explain` show each place that it rests on | tests/wrong_sizes.tests, on 5,000 random calls |
+| Names in any script work, a name's two spellings are never two axes, a size that's given for the other spelling is told so, and errors are safe to print | tests/any_script.tests, on Unicode's own lists of characters |
+| Sizes that disagree get a true error, and its message, `spans()` and `explain` show each size and place that it rests on, and no other | tests/wrong_sizes.tests, on 7,000 random calls, and tests/group_origins.tests |
 | Planning doesn't panic, and `too_large` is only for a count that doesn't fit | All of those, and tests/huge_sizes.tests |
-| Planning stays fast | test/large.stet, in both orders, with 100,000 axes in a few inputs, or 100,000 inputs with a few axes in use at once. With many of both, a plan grows with their product. The cheapest order always plans left to right too, to compare them |
+| Planning and its errors stay fast | test/large.stet, in both orders, with 100,000 axes in a few inputs, or 100,000 inputs with a few axes in use at once. With many of both, a plan grows with their product. The cheapest order always plans left to right too, to compare them |
 
-The random expressions (tests/cases.tests) have up to six inputs, five names and four numbers, with ellipses of different lengths and nested parentheses.
+The random expressions (tests/cases.tests) have up to six inputs, five names and four numbers, with ellipses of different lengths and nested parentheses. Others are chains of up to seven groups, whose sizes rest on each other.

@@ -1,4 +1,5 @@
 # Reviews
+The bug below has been fixed, and the owner has settled every question. The quick search stays as it is, the cheapest order may always plan left to right too, and full-width letters stay separate names. README.md and NOTES.md say what holds today.
 
 ## 2027-01-08, at 5fc4641
 **No bug found.**
