@@ -2,15 +2,15 @@
 
 import ./errors { BadGroup, Use }
 import ./layout {
-  Axis, Equation, Group, Layout, has_equation, has_every_equation, has_groups_of,
-  has_no_unasked_repeat, has_only_true_equations, has_number_equations, is_true, item_groups,
-  names_match, pattern_groups, term_axes,
+  Axis, Equation, Layout, has_equation, has_every_equation, has_groups_of, has_no_unasked_repeat,
+  has_number_equations, has_only_true_equations, is_true, item_groups, names_match, pattern_groups,
+  term_axes,
 }
 import ./meaning {
   are_lined_up, are_only_sizes, are_right_sizes, covered_in, from_end, group_size, has_name,
-  has_origin, has_shown_sizes, has_size_at, have_same_ranks, shows_enough, is_bare_ellipsis,
-  is_real, is_whole_axis, is_within, longest_before, longest_covered, only_rearranges, mentions,
-  no_sizes_fit, output_shape_of, shape_of, word_size,
+  has_shown_sizes, have_same_ranks, is_bare_ellipsis, is_real, is_whole_axis, is_within,
+  longest_before, longest_covered, mentions, no_sizes_fit, only_rearranges, output_shape_of,
+  shape_of, shows_enough, word_size,
 }
 import ./planner { keeps_every_axis, lacks_only_ones }
 import ./shapes { product, product_of_join }
