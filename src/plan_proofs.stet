@@ -381,6 +381,7 @@ pub proof fn explanations_show_enough(
   given: [(Str, Int)],
   layout: Layout,
 ) {
+  require Size.of(longest_covered(expression.inputs, shapes).size) is not none
   require has_only_true_equations(layout, expression, shapes, given)
   claim every group: BadGroup {
     if explains(group, layout.equations) {
@@ -398,8 +399,9 @@ proof fn explanation_shows_enough(
   given: [(Str, Int)],
   layout: Layout,
 ) {
-  require has_only_true_equations(layout, expression, shapes, given),
-    explains(group, layout.equations)
+  require Size.of(longest_covered(expression.inputs, shapes).size) is not none
+  require has_only_true_equations(layout, expression, shapes, given)
+  require explains(group, layout.equations)
   claim has_shown_sizes(group, shapes, given)
   claim shows_enough(group, expression, shapes)
 
@@ -426,8 +428,9 @@ proof fn shown_sizes_rule_out(
   other_given: [(Str, Int)],
   sizes: Map<Text, Int>,
 ) {
-  require has_only_true_equations(layout, expression, shapes, given),
-    explains(group, layout.equations)
+  require Size.of(longest_covered(expression.inputs, shapes).size) is not none
+  require has_only_true_equations(layout, expression, shapes, given)
+  require explains(group, layout.equations)
   require have_same_ranks(shapes, others), has_shown_sizes(group, others, other_given)
   require Size.of(longest_covered(expression.inputs, others).size) is not none
   claim not are_right_sizes(sizes, expression, others, other_given)
