@@ -1,6 +1,7 @@
 #!/bin/sh
 # Adds the package to a new project, and checks that README.md's example prints what it says. A
-# separate project sees less of the package than the demo does.
+# separate project sees less of the package than the demo does. Run it from the package's top.
+# It takes over a minute unless the package's proofs are cached.
 set -e
 
 package=$PWD
