@@ -1,3 +1,5 @@
+import ./tests/calls { explained }
+
 fn steps_for(expression: Str, shapes: [List<Int>], given: [(Str, Int)] = []) -> List<Text> {
   plan(expression, shapes, given).steps.map(step => "{step.array} {step.action} {step.shape}")
 }
@@ -74,11 +76,6 @@ test "no array may have more elements than an Int can count" {
   expect plan("a, b, a, b ->", [[huge], [huge], [huge], [huge]]) fails :too_large(_)
   expect plan("a b z -> z b a", [[huge, huge, 0]]).output_shape == [0, huge, huge]
   expect plan("a b z -> (a b) z", [[huge, huge, 0]]) fails :too_large(_)
-}
-
-fn explained(expression: Str, shapes: [List<Int>], given: [(Str, Int)] = []) -> Text {
-  _ = plan(expression, shapes, given) catch e { return e.explain(expression) }
-  "accepted"
 }
 
 test "a conflict underlines both uses" {

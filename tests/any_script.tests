@@ -2,6 +2,7 @@
 
 import axes
 import unicode
+import ./calls { explained }
 
 fn characters_where(is_wanted: fn(Char) -> Bool) -> List<Char> {
   var found = List<Char>()
@@ -40,11 +41,6 @@ test "no invisible character tells two axes apart" {
   for c in characters_where(unicode.is_default_ignorable) {
     for name in ["{c}ab", "a{c}b", "ab{c}"] { expect not are_two_axes("ab", name) }
   }
-}
-
-fn explained(expression: Str, shapes: [List<Int>], given: [(Str, Int)] = []) -> Text {
-  _ = axes.plan(expression, shapes, given) catch e { return e.explain(expression) }
-  "accepted"
 }
 
 test "either spelling works alone, and both are shown if they meet" {

@@ -315,19 +315,20 @@ pub fn Case.used(self) -> List<Int> {
   Set.of((@inputs + [@output]).flat_map(pattern => @groups(pattern).flatten())).keys()
 }
 
+// The same case with every name's size given, so that none is missing or ambiguous.
+pub fn Case.with_every_size(self) -> Case { Case { ..self, given: @used().filter(is_name) } }
+
+pub fn Case.given_sizes(self) -> List<(Str, Int)> {
+  @given.map(axis => (@labels[axis][..], @sizes[axis]))
+}
+
 pub fn Case.plan(
   self,
   shapes: [List<Int>],
   limit: Int? = none,
   order: Order = :left_to_right,
 ) -> axes.Plan {
-  axes.plan(
-    @expression,
-    shapes,
-    @given.map(axis => (@labels[axis][..], @sizes[axis])),
-    limit,
-    order,
-  )
+  axes.plan(@expression, shapes, @given_sizes(), limit, order)
 }
 
 pub fn product(numbers: [Int]) -> Int {

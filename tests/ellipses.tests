@@ -1,14 +1,9 @@
 // Checks calls in which one input's ellipsis covers fewer axes than another's.
 
 import axes { Order, OverLimit }
-import ./orders { figures, output }
+import ./calls { explained, figures, output }
 
 const matrix_product = "... i j, ... j k -> ... i k"
-
-fn explained(expression: Str, shapes: [List<Int>]) -> Text {
-  _ = axes.plan(expression, shapes) catch e { return e.explain(expression) }
-  "accepted"
-}
 
 fn message(expression: Str, shapes: [List<Int>]) -> Text {
   explained(expression, shapes).cut('\n').0
@@ -24,10 +19,10 @@ test "one matrix of weights serves a whole batch, and isn't copied" {
 
 test "the longest ellipsis may be in either input" {
   left = axes.plan(matrix_product, [[2, 1, 2], [2, 2]])
-  expect left.output_shape == [2, 1, 2] and output(left) == [7, 10, 15, 22]
+  expect left.output_shape == [2, 1, 2] and output(left).elements == [7, 10, 15, 22]
 
   right = axes.plan(matrix_product, [[2, 2], [2, 2, 1]])
-  expect right.output_shape == [2, 2, 1] and output(right) == [5, 11, 11, 25]
+  expect right.output_shape == [2, 2, 1] and output(right).elements == [5, 11, 11, 25]
 }
 
 test "an input may lack an empty axis" {
@@ -37,18 +32,18 @@ test "an input may lack an empty axis" {
 
 test "the output's ellipsis stands for the longest" {
   plan = axes.plan("... j, ... j -> (...)", [[2, 3, 2], [3, 2]])
-  expect plan.output_shape == [6] and output(plan) == [5, 25, 61, 23, 67, 127]
+  expect plan.output_shape == [6] and output(plan).elements == [5, 25, 61, 23, 67, 127]
 }
 
 test "if the output has no ellipsis, all of the longest is summed" {
   plan = axes.plan("... j, ... j -> j", [[3, 2], [2, 3, 2]])
-  expect output(plan) == [124, 184] and figures(plan) == (6, 12)
+  expect output(plan).elements == [124, 184] and figures(plan) == (6, 12)
 }
 
 test "an input is repeated along a leading axis that it lacks, as along a named one" {
   plan = axes.plan("..., ... -> ... 2", [[2, 3], [3]])
   expect plan.steps == axes.plan("a b, b -> a b 2", plan.input_shapes).steps
-  expect output(plan) == [1, 1, 4, 4, 9, 9, 4, 4, 10, 10, 18, 18]
+  expect output(plan).elements == [1, 1, 4, 4, 9, 9, 4, 4, 10, 10, 18, 18]
 }
 
 test "the cheapest order combines the inputs that have no batch first" {

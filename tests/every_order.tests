@@ -1,7 +1,7 @@
 // Compares plans with a model that tries every order. It calls nothing in the package.
 
 import axes { Order, OverLimit, Plan }
-import ./cases { Case, exact_product, is_name, random_case, random_network }
+import ./cases { Case, exact_product, random_case, random_network }
 
 // A cost and a peak.
 type Outcome = (i128, Int)
@@ -165,11 +165,7 @@ test "the best order is found for six inputs" {
 test "the best order is found with groups, numbers and ellipses" {
   set_time_limit(120s)
 
-  notes = common_notes(600, seed => {
-    drawn = random_case(seed)
-    Case { ..drawn, given: drawn.used().filter(is_name) }
-  })
-
+  notes = common_notes(600, seed => random_case(seed).with_every_size())
   expect notes.has("cheaper") and notes.has("a tie")
 }
 

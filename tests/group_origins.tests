@@ -1,11 +1,7 @@
 // Checks that an error about a group shows all that its known sizes were worked out from.
 
-import axes { Error, Span }
-
-fn refusal(expression: Str, shapes: [List<Int>], given: [(Str, Int)] = []) -> Error {
-  _ = axes.plan(expression, shapes, given) catch error { return error }
-  panic("{expression} was accepted for {shapes}")
-}
+import axes { Span }
+import ./calls { refusal }
 
 test "an error shows the input that a known size was worked out from, and no other" {
   expression = "z, a, (a b), (b c) -> z c"

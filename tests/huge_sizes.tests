@@ -3,7 +3,7 @@
 
 import random
 import /demo/grid { Grid, carry_out }
-import ./cases { Case, Pattern, exact_product, is_name, names, random_case }
+import ./cases { Case, Pattern, exact_product, names, random_case }
 
 const extremes: List<Int> = [0, 1, 1, 2, 3, 1 << 16, 1 << 31, 1 << 32, 1 << 62, Int.max_value()]
 
@@ -19,8 +19,7 @@ fn exact_shape(case: Case, pattern: Pattern) -> List<Int>? {
 test "huge sizes get an exact plan, or are refused for a count that really is too large" {
   var rng = random.new(0), planned = 0, refused = 0, carried_out = 0
   for seed in 0..5_000 {
-    var case = random_case(u32(seed))
-    case.given = case.used().filter(is_name)
+    var case = random_case(u32(seed)).with_every_size()
     for axis in case.used().filter(each => not case.is_number(each)) {
       case.sizes[axis] = extremes[rng.below(extremes.size)]
     }

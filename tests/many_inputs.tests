@@ -2,8 +2,9 @@
 
 import axes { Order, OverLimit }
 import random
-import /demo/grid { Grid, carry_out }
-import ./cases { Case, product, random_network }
+import /demo/grid { carry_out }
+import ./calls { random_grids }
+import ./cases { Case, random_network }
 
 // The patterns of a chain of matrices from a0 on, and then of a vector at its end.
 fn chain(length: Int) -> List<Text> {
@@ -76,10 +77,7 @@ test "with many inputs, both orders give the same elements" {
     case = random_network(u32(seed), 7 + seed % 8, 3 + seed % 11, [1, 2, 2, 2, 3])
     plain = case.plan(case.shapes())
     cheapest = case.plan(case.shapes(), order: :cheapest)
-    grids = case.shapes().map(shape => {
-      Grid { shape, elements: List.filled_by(product(shape), _ => 1 + rng.below(7)) }
-    })
-
+    grids = random_grids(case.shapes(), edit rng, 1, 8)
     expect (case.expression, carry_out(cheapest, grids))
       == (case.expression, carry_out(plain, grids))
     if cheapest.steps != plain.steps { reordered += 1 }

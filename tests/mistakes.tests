@@ -3,18 +3,11 @@
 
 import axes { Span, SyntaxProblem, WrongInputCount, WrongRank }
 import random
-import ./cases { Case, ellipsis, is_name, names, random_case, underlined }
+import ./calls { refusal }
+import ./cases { Case, ellipsis, names, random_case, underlined }
 
 // With every name's size given, the mistake is all that's wrong.
-fn sound_case(seed: Int) -> Case {
-  case = random_case(u32(seed))
-  Case { ..case, given: case.used().filter(is_name) }
-}
-
-fn refusal(case: Case, shapes: [List<Int>]) -> axes.Error {
-  _ = case.plan(shapes) catch error { return error }
-  panic("{case.expression} was accepted for {shapes}")
-}
+fn sound_case(seed: Int) -> Case { random_case(u32(seed)).with_every_size() }
 
 fn inserted(case: Case, at: Int, text: Str) -> Case {
   Case { ..case, expression: "{case.expression[..at]}{text}{case.expression[at..]}" }
@@ -29,7 +22,7 @@ fn expect_report(case: Case, error: axes.Error, message: Str, spans: [Span]) {
 fn expect_blamed(case: Case, at: Int, text: Str, problem: SyntaxProblem) {
   broken = inserted(case, at, " {text} ")
   span = Span { start: at + 1, end: at + 1 + text.size }
-  error = refusal(broken, case.shapes())
+  error = refusal(broken.expression, case.shapes(), broken.given_sizes())
   expect error == :syntax(problem, span)
   expect_report(broken, error, "at byte {span.start}: {problem.message}", [span])
 }
@@ -67,7 +60,7 @@ test "a name that's twice in one array has both places shown" {
         word = case.expression[term.span.start..term.span.end]
         broken = inserted(case, pattern.span.end, " {word}")
         again = Span { start: pattern.span.end + 1, end: pattern.span.end + 1 + word.size }
-        error = refusal(broken, case.shapes())
+        error = refusal(broken.expression, case.shapes(), broken.given_sizes())
         expect error == :duplicate_axis(word, term.span, again)
         message = "{word} is used twice in one array, at bytes {term.span.start} and {again.start}"
         expect_report(broken, error, message, [term.span, again])
@@ -88,7 +81,7 @@ test "a shape with the wrong number of axes is refused, unless an ellipsis can c
 
     var shapes = case.shapes()
     shapes[input] = shape
-    error = refusal(case, shapes)
+    error = refusal(case.expression, shapes, case.given_sizes())
     expect error == :wrong_rank(WrongRank { input, shape, span: pattern.span })
     message = "input {input} has the shape {shape}, which is the wrong number of axes"
     expect_report(case, error, message, [pattern.span])
@@ -100,7 +93,7 @@ test "a missing or extra shape is refused" {
     case = sound_case(seed)
     shapes = case.shapes()
     for wrong in [copy shapes[1..], shapes + shapes[..1]] {
-      error = refusal(case, wrong)
+      error = refusal(case.expression, wrong, case.given_sizes())
       expect error
         == :wrong_input_count(WrongInputCount { expected: shapes.size, actual: wrong.size })
       expect error.spans().is_empty()
@@ -113,7 +106,8 @@ test "a size for a name that isn't in the expression is refused" {
     case = sound_case(seed)
     for axis, name in names {
       if case.given.has(axis) { continue }
-      error = refusal(Case { ..case, given: case.given + [axis] }, case.shapes())
+      error =
+        refusal(case.expression, case.shapes(), case.given_sizes() + [(name[..], case.sizes[axis])])
       expect error == :unused_size(name)
       expect_report(case, error, "a size was given for {name}, which isn't in the expression", [])
     }

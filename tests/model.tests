@@ -4,6 +4,7 @@
 import axes { EllipsisUse, Span }
 import random
 import /demo/grid { Grid, carry_out }
+import ./calls { random_grids }
 import ./cases { Case, Pattern, is_name, names, product, random_case, underlined }
 
 // Whether every size can be reached by splitting groups that have only one unknown.
@@ -95,10 +96,7 @@ test "a plan is found just when the sizes can be, and puts each element in its p
 
     // A sum of products of six large elements wouldn't fit in an Int.
     limit = if case.inputs.size <= 3 { 1_000 } else { 100 }
-    grids = case.shapes().map(shape => {
-      Grid { shape, elements: List.filled_by(product(shape), _ => rng.below(limit)) }
-    })
-
+    grids = random_grids(case.shapes(), edit rng, 0, limit)
     expected = evaluate(case, grids)
     expect plan.output_shape == expected.shape
     expect (case.expression, carry_out(plan, grids)) == (case.expression, expected)
@@ -149,20 +147,16 @@ test "a shorter ellipsis is refused just when it needs a repeat that wasn't aske
 
   var rng = random.new(0), outcomes = Map<Text, Int>()
   for seed in 0..4_000 {
-    drawn = random_case(u32(seed), are_arrays_alike: true)
-    if drawn.inputs.all(input => input.missing == 0) { continue }
+    case = random_case(u32(seed), are_arrays_alike: true).with_every_size()
+    if case.inputs.all(input => input.missing == 0) { continue }
 
-    case = Case { ..drawn, given: drawn.used().filter(is_name) }
     if unasked_repeat(case) is some(error) {
       for order in axes.Order.all { expect case.plan(case.shapes(), -1, order) fails error }
       outcomes.increment("refused")
       continue
     }
 
-    grids = case.shapes().map(shape => {
-      Grid { shape, elements: List.filled_by(product(shape), _ => rng.below(100)) }
-    })
-
+    grids = random_grids(case.shapes(), edit rng, 0, 100)
     for order in axes.Order.all {
       plan = case.plan(case.shapes(), order: order)
       expect (case.expression, carry_out(plan, grids)) == (case.expression, evaluate(case, grids))
@@ -192,14 +186,10 @@ test "a shorter ellipsis gives what copying its input along the missing axes wou
 
   var rng = random.new(0), compared = 0
   for seed in 0..6_000 {
-    drawn = random_case(u32(seed))
-    if drawn.inputs.all(input => input.missing == 0) { continue }
+    case = random_case(u32(seed)).with_every_size()
+    if case.inputs.all(input => input.missing == 0) { continue }
 
-    case = Case { ..drawn, given: drawn.used().filter(is_name) }
-    grids = case.shapes().map(shape => {
-      Grid { shape, elements: List.filled_by(product(shape), _ => rng.below(100)) }
-    })
-
+    grids = random_grids(case.shapes(), edit rng, 0, 100)
     copies = List.filled_by(grids.size, input => widened(case, case.inputs[input], grids[input]))
     expected = carry_out(case.plan(copies.map(grid => grid.shape)), copies)
     for order in axes.Order.all {
@@ -234,8 +224,7 @@ fn shared_number(case: Case) -> (Int, Span, Span)? {
 test "a number is refused just when two arrays share it, whatever the shapes" {
   var refused = Map<Int, Int>()
   for seed in 0..3_000 {
-    drawn = random_case(u32(seed), may_share_numbers: true)
-    case = Case { ..drawn, given: drawn.used().filter(is_name) }
+    case = random_case(u32(seed), may_share_numbers: true).with_every_size()
     (number, first, second) = shared_number(case) else {
       expect case.plan(case.shapes()).output_shape == case.shape(case.output)
       continue

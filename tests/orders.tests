@@ -1,19 +1,7 @@
 // Checks the cost and the peak of some known plans, in each order and under limits.
 
 import axes { OverLimit, Plan }
-import /demo/grid { Grid, carry_out }
-import ./cases { product }
-
-pub fn figures(plan: Plan) -> (i128, Int) { (plan.cost, plan.peak) }
-
-// Each input holds 1, 2, 3 and so on.
-pub fn output(plan: Plan) -> List<Int> {
-  grids = plan.input_shapes.map(shape => {
-    Grid { shape, elements: List.filled_by(product(shape), at => at + 1) }
-  })
-
-  carry_out(plan, grids).elements
-}
+import ./calls { figures, output }
 
 fn both_orders(expression: Str, shapes: [List<Int>], given: [(Str, Int)] = []) -> (Plan, Plan) {
   (axes.plan(expression, shapes, given), axes.plan(expression, shapes, given, order: :cheapest))
@@ -82,7 +70,7 @@ test "two matrices and a vector are taken from the vector's end" {
 test "both orders give the same elements" {
   (plain, cheapest) = both_orders("i j, j k, k -> i", [[2, 3], [3, 2], [2]])
   expect plain.cost == 16 and cheapest.cost == 12
-  expect output(plain) == [78, 177] and output(cheapest) == [78, 177]
+  expect output(plain).elements == [78, 177] and output(cheapest).elements == [78, 177]
 }
 
 test "a bilinear layer needs no outer product" {
@@ -97,7 +85,7 @@ test "the cheapest order may combine two products" {
   expect figures(plain) == (48, 18) and figures(cheapest) == (16, 6)
   expect cheapest.steps.map(step => "{step.array} {step.action}")
     == ["0 matmul(2)", "1 matmul(3)", "0 matmul(1)"]
-  expect output(plain) == [308, 392, 704, 896] and output(cheapest) == output(plain)
+  expect output(plain).elements == [308, 392, 704, 896] and output(cheapest) == output(plain)
 }
 
 test "the cheapest order may combine two arrays that share no axis" {
@@ -116,7 +104,7 @@ test "groups, numbers, ellipses and repeats work in any order" {
   expect figures(plain) == (32, 24) and figures(cheapest) == (24, 24)
   for plan in [plain, cheapest] {
     expect plan.output_shape == [2, 4]
-    expect output(plan) == [255, 255, 651, 651, 2_381, 2_381, 3_281, 3_281]
+    expect output(plan).elements == [255, 255, 651, 651, 2_381, 2_381, 3_281, 3_281]
   }
 }
 

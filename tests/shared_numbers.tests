@@ -2,8 +2,8 @@
 // neighbors still get their plans or their own errors.
 
 import axes { Span }
-import /demo/grid { Grid, carry_out }
-import ./cases { product }
+import /demo/grid { Grid }
+import ./calls { output }
 
 fn shared(expression: Str, shapes: [List<Int>], given: [(Str, Int)] = []) -> Text {
   _ = axes.plan(expression, shapes, given) catch :shared_number(number, first, second) {
@@ -11,13 +11,6 @@ fn shared(expression: Str, shapes: [List<Int>], given: [(Str, Int)] = []) -> Tex
   }
 
   "accepted"
-}
-
-// Each input holds 1, 2, 3 and so on.
-fn output(expression: Str, shapes: [List<Int>], given: [(Str, Int)] = []) -> Grid {
-  grids =
-    shapes.map(shape => Grid { shape, elements: List.filled_by(product(shape), at => at + 1) })
-  carry_out(axes.plan(expression, shapes, given), grids)
 }
 
 test "a number that two arrays share is refused" {
@@ -52,22 +45,25 @@ test "a fault in the shapes or the given sizes comes after" {
 }
 
 test "a name moves the axis that a number can't" {
-  expect output("h w c -> c h w", [[1, 2, 3]], [("c", 3)])
+  expect output(axes.plan("h w c -> c h w", [[1, 2, 3]], [("c", 3)]))
     == Grid { shape: [3, 1, 2], elements: [1, 4, 2, 5, 3, 6] }
 }
 
 test "one array may have a number twice" {
-  expect output("(h 2) (w 2) -> h w", [[2, 4]]) == Grid { shape: [1, 2], elements: [14, 22] }
-  expect output("h -> 2 (h 2)", [[2]]) == Grid { shape: [2, 4], elements: [1, 1, 2, 2, 1, 1, 2, 2] }
+  expect output(axes.plan("(h 2) (w 2) -> h w", [[2, 4]]))
+    == Grid { shape: [1, 2], elements: [14, 22] }
+  expect output(axes.plan("h -> 2 (h 2)", [[2]]))
+    == Grid { shape: [2, 4], elements: [1, 1, 2, 2, 1, 1, 2, 2] }
 }
 
 test "1 and () may be anywhere" {
-  expect output("(h 2) 1 -> 1 (h 3)", [[4, 1]])
+  expect output(axes.plan("(h 2) 1 -> 1 (h 3)", [[4, 1]]))
     == Grid { shape: [1, 6], elements: [3, 3, 3, 7, 7, 7] }
-  expect output("a 01 (), () 1 -> 01 () a", [[2, 1, 1], [1, 1]])
+  expect output(axes.plan("a 01 (), () 1 -> 01 () a", [[2, 1, 1], [1, 1]]))
     == Grid { shape: [1, 1, 2], elements: [1, 2] }
 }
 
 test "a name may have the same size as a number" {
-  expect output("(h 2) -> (h r)", [[4]], [("r", 2)]) == Grid { shape: [4], elements: [3, 3, 7, 7] }
+  expect output(axes.plan("(h 2) -> (h r)", [[4]], [("r", 2)]))
+    == Grid { shape: [4], elements: [3, 3, 7, 7] }
 }

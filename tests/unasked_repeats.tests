@@ -1,17 +1,7 @@
 // Checks calls with a shorter ellipsis, whose expressions ask for no sum or repeat.
 
-import axes { EllipsisUse, Error, Order, Span }
-import ./orders { output }
-
-fn refusal(
-  expression: Str,
-  shapes: [List<Int>],
-  limit: Int? = none,
-  order: Order = :left_to_right,
-) -> Error {
-  _ = axes.plan(expression, shapes, [], limit, order) catch error { return error }
-  panic("{expression} was accepted for {shapes}")
-}
+import axes { EllipsisUse, Order, Span }
+import ./calls { output, refusal }
 
 fn ellipsis(input: Size, sizes: [Int], start: Size) -> EllipsisUse {
   EllipsisUse { input, sizes, span: Span { start, end: start + 3 } }
@@ -30,7 +20,7 @@ test "nor along an empty axis" {
 
 test "the error shows both ellipses and how to ask for a repeat, in any order and under any limit" {
   expression = "... c, ... c -> ... c"
-  error = refusal(expression, [[8, 3], [3]], each(none, some(5)), each(Order.all))
+  error = refusal(expression, [[8, 3], [3]], [], each(none, some(5)), each(Order.all))
   expect error == :unasked_repeat(ellipsis(1, [], 7), ellipsis(0, [8], 0))
   expect error.spans() == [Span { start: 0, end: 3 }, Span { start: 7, end: 10 }]
   expect error.explain(expression)
@@ -46,7 +36,7 @@ test "an input that only lacks axes of size 1 isn't blamed" {
   expect error.spans() == [Span { start: 5, end: 8 }, Span { start: 10, end: 13 }]
 
   plan = axes.plan("..., ... -> ...", [[1, 3], [3]])
-  expect plan.output_shape == [1, 3] and output(plan) == [1, 4, 9]
+  expect plan.output_shape == [1, 3] and output(plan).elements == [1, 4, 9]
   expect plan.steps.all(step => step.action is not :repeat)
 }
 
@@ -63,11 +53,11 @@ test "ellipses that disagree keep their error" {
 
 test "an expression that asks for a sum or a repeat keeps its plan" {
   for expression in ["... c, c -> ... c", "b ..., ... -> b ..."] {
-    expect output(axes.plan(expression, [[2, 3], [3]])) == [1, 4, 9, 4, 10, 18]
+    expect output(axes.plan(expression, [[2, 3], [3]])).elements == [1, 4, 9, 4, 10, 18]
   }
 
-  expect output(axes.plan("... c, ... c -> ...", [[2, 3], [3]])) == [14, 32]
+  expect output(axes.plan("... c, ... c -> ...", [[2, 3], [3]])).elements == [14, 32]
 
   outer = axes.plan("... i, ... j -> ... i j", [[2, 1], [2]])
-  expect outer.output_shape == [2, 1, 2] and output(outer) == [1, 2, 2, 4]
+  expect outer.output_shape == [2, 1, 2] and output(outer).elements == [1, 2, 2, 4]
 }
