@@ -124,17 +124,17 @@ These rules are proved for either order and any limit. The claims are on `plan` 
 **Only tested:**
 | What | Where |
 |-|-|
-| A plan is found whenever the sizes can be found one at a time, and its steps put each element in its place | tests/model.tests compares 3,000 random expressions with a direct evaluation, in both orders |
-| A shorter ellipsis gives the output that copying its input along the missing axes would | tests/model.tests makes those copies for random calls, in both orders |
-| A shorter ellipsis is refused just when it needs a repeat that wasn't asked for, and never for a limit instead | tests/model.tests, on random expressions whose arrays are alike, and tests/unasked_repeats.tests |
+| A plan is found whenever the sizes can be found one at a time, and its steps put each element in its place | tests/elements.tests compares 3,000 random expressions with a direct evaluation, in both orders |
+| A shorter ellipsis gives the output that copying its input along the missing axes would | tests/ellipses.tests makes those copies for random calls, in both orders |
+| A shorter ellipsis is refused just when it needs a repeat that wasn't asked for, and never for a limit instead | tests/unasked_repeats.tests, on random expressions whose arrays are alike |
 | With up to ten inputs, the cheapest order has the least cost and then the least peak, left to right wins a tie, `needed` is the smallest limit, and a call is only `too_large` if every order is | tests/every_order.tests tries every order of 9,640 random calls with up to six inputs. For seven to ten, it checks that reversing the inputs changes neither figure |
 | With more, a chain is taken from its vector's end, `needed` works, and the elements are those of left to right | tests/many_inputs.tests |
 | Parsing, and the errors for a wrong expression, rank or name | src/syntax.tests, and tests/mistakes.tests, which makes one mistake in a random expression |
-| A `shared_number` error picks the leftmost pair, and underlines each number as it was written | tests/model.tests, on 3,000 random expressions that may share numbers, and tests/shared_numbers.tests |
+| A `shared_number` error picks the leftmost pair, and underlines each number as it was written | tests/shared_numbers.tests, on 3,000 random expressions that may share numbers |
 | Names in any script work, a name's two spellings are never two axes, a size that's given for the other spelling is told so, and errors are safe to print | tests/any_script.tests, on Unicode's own lists of characters |
 | Sizes that disagree get a true error, and its message, `spans()` and `explain` show each size and place that it rests on, and no other | tests/wrong_sizes.tests, on 7,000 random calls, and tests/group_origins.tests |
 | Planning doesn't panic, and `too_large` is only for a count that doesn't fit | All of those, and tests/huge_sizes.tests |
 | Planning and its errors stay fast | test/large.stet, in both orders, with 100,000 axes in a few inputs, or 100,000 inputs with a few axes in use at once. With many of both, a plan grows with their product. The cheapest order always plans left to right too, to compare them |
 | The example above prints what it says, in a separate project | `sh slow/readme.sh`, which is run by hand |
 
-The random expressions (tests/cases.tests) have up to six inputs, five names and four numbers, with ellipses of different lengths and nested parentheses. Others are chains of up to seven groups, whose sizes rest on each other.
+The random expressions (tests/helpers/cases.tests) have up to six inputs, five names and four numbers, with ellipses of different lengths and nested parentheses. Others are chains of up to seven groups, whose sizes rest on each other.

@@ -1,4 +1,4 @@
-import ./tests/calls { explained }
+import ./tests/helpers/calls { explained }
 
 fn steps_for(expression: Str, shapes: [List<Int>], given: [(Str, Int)] = []) -> List<Text> {
   plan(expression, shapes, given).steps.map(step => "{step.array} {step.action} {step.shape}")
@@ -83,14 +83,6 @@ test "a conflict underlines both uses" {
     mid is 3 in axis 1 of input 0, but 4 in axis 0 of input 1
       row mid, mid col -> row col
           ^^^  ^^^
-    """
-}
-
-test "a shared number is underlined as it was written, with advice to use a name" {
-  expect explained("(幅 012) -> 12 幅", [[24]]) == """
-    12 is in two arrays, at bytes 5 and 13: use a name for an axis that arrays share
-      (幅 012) -> 12 幅
-          ^^^     ^^
     """
 }
 

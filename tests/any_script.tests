@@ -2,7 +2,7 @@
 
 import axes
 import unicode
-import ./calls { explained }
+import ./helpers/calls { explained }
 
 fn characters_where(is_wanted: fn(Char) -> Bool) -> List<Char> {
   var found = List<Char>()

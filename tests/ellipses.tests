@@ -1,7 +1,11 @@
-// Checks calls in which one input's ellipsis covers fewer axes than another's.
+// Checks calls in which one input's ellipsis covers fewer axes than another's. Those that are about
+// a repeat are in unasked_repeats.tests.
 
 import axes { Order, OverLimit }
-import ./calls { explained, figures, output }
+import random
+import /demo/grid { Grid, carry_out }
+import ./helpers/calls { explained, figures, output, random_grids }
+import ./helpers/cases { Case, Pattern, each_four_ellipses, product, random_case }
 
 const matrix_product = "... i j, ... j k -> ... i k"
 
@@ -38,12 +42,6 @@ test "the output's ellipsis stands for the longest" {
 test "if the output has no ellipsis, all of the longest is summed" {
   plan = axes.plan("... j, ... j -> j", [[3, 2], [2, 3, 2]])
   expect output(plan).elements == [124, 184] and figures(plan) == (6, 12)
-}
-
-test "an input is repeated along a leading axis that it lacks, as along a named one" {
-  plan = axes.plan("..., ... -> ... 2", [[2, 3], [3]])
-  expect plan.steps == axes.plan("a b, b -> a b 2", plan.input_shapes).steps
-  expect output(plan).elements == [1, 1, 4, 4, 9, 9, 4, 4, 10, 10, 18, 18]
 }
 
 test "the cheapest order combines the inputs that have no batch first" {
@@ -106,41 +104,47 @@ fn first_disagreement(shapes: [List<Int>]) -> (Int, Int)? {
   none
 }
 
-fn expect_lined_up(shapes: [List<Int>]) {
-  expression = "{shapes.map(_ => "...").join(", ")} -> ..."
-  if first_disagreement(shapes) is some((first, second)) {
-    expect message(expression, shapes)
-      == "... is {shapes[first]} in input {first}, but {shapes[second]} in input {second}"
-    return
-  }
-
-  longest = shapes.max_by(shape => shape.size) else panic("there are inputs")
-  if shapes.find_where(shape => longest[..longest.size - shape.size].has(2)) is some(input) {
-    other = shapes.find(longest) else panic("it's one of them")
-    expect message(expression, shapes).starts_with(
-      "... is {shapes[input]} in input {input}, but {longest} in input {other}, so a repeat"
-    )
-
-    // A 2 in the output asks for a repeat.
-    expect axes.plan("{expression} 2", shapes).output_shape == longest + [2]
-  } else {
-    expect axes.plan(expression, shapes).output_shape == longest
-  }
-}
-
-test "four short ellipses get a plan, or the error for their first disagreement or repeat" {
+test "four short ellipses that don't line up get the error for their first disagreement" {
   set_time_limit(120s)
 
-  // These are all the shapes with up to three axes of size 1 or 2.
-  var shapes = List<List<Int>>()
-  for rank in 0..=3 {
-    for bits in 0..(1 << rank) {
-      shapes.push(List.filled_by(rank, axis => 1 + (bits >> axis) % 2))
-    }
+  each_four_ellipses((expression, shapes) => {
+    (first, second) = first_disagreement(shapes) else return
+    expect message(expression, shapes)
+      == "... is {shapes[first]} in input {first}, but {shapes[second]} in input {second}"
+  })
+}
+
+// Copies an input along the axes that its ellipsis lacks.
+fn widened(case: Case, pattern: Pattern, grid: Grid) -> Grid {
+  at = pattern.items.find_where(item => item.is_ellipsis()) else return grid
+  missing = case.covered[..pattern.missing].map(axis => case.sizes[axis])
+  (before, after) = (grid.shape[..at], grid.shape[at..])
+  var elements = List<Int>()
+  for block in 0..product(before) {
+    elements += grid.elements[block * product(after)..][..product(after)].repeat(product(missing))
   }
 
-  pairs = shapes.flat_map(a => shapes.map(b => (a, b)))
-  for (a, b) in pairs {
-    for (c, d) in pairs { expect_lined_up([a, b, c, d]) }
+  Grid { shape: before + missing + after, elements }
+}
+
+test "a shorter ellipsis gives what copying its input along the missing axes would" {
+  set_time_limit(120s)
+
+  var rng = random.new(0), compared = 0
+  for seed in 0..6_000 {
+    case = random_case(u32(seed)).with_every_size()
+    if case.inputs.all(input => input.missing == 0) { continue }
+
+    grids = random_grids(case.shapes(), edit rng, 0, 100)
+    copies = List.filled_by(grids.size, input => widened(case, case.inputs[input], grids[input]))
+    expected = carry_out(case.plan(copies.map(grid => grid.shape)), copies)
+    for order in axes.Order.all {
+      plan = case.plan(case.shapes(), order: order)
+      expect (case.expression, carry_out(plan, grids)) == (case.expression, expected)
+    }
+
+    if expected.elements.any(element => element != 0) { compared += 1 }
   }
+
+  expect compared > 300
 }

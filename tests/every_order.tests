@@ -1,7 +1,7 @@
 // Compares plans with a model that tries every order. It calls nothing in the package.
 
 import axes { Order, OverLimit, Plan }
-import ./cases { Case, exact_product, random_case, random_network }
+import ./helpers/cases { Case, exact_product, random_case, random_network }
 
 // A cost and a peak.
 type Outcome = (i128, Int)

@@ -1,7 +1,7 @@
 // Checks that an error about a group shows all that its known sizes were worked out from.
 
 import axes { Span }
-import ./calls { refusal }
+import ./helpers/calls { refusal }
 
 test "an error shows the input that a known size was worked out from, and no other" {
   expression = "z, a, (a b), (b c) -> z c"

@@ -3,7 +3,7 @@
 
 import random
 import /demo/grid { Grid, carry_out }
-import ./cases { Case, Pattern, exact_product, names, random_case }
+import ./helpers/cases { Case, Pattern, exact_product, names, random_case }
 
 const extremes: List<Int> = [0, 1, 1, 2, 3, 1 << 16, 1 << 31, 1 << 32, 1 << 62, Int.max_value()]
 

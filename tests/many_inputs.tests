@@ -3,8 +3,8 @@
 import axes { Order, OverLimit }
 import random
 import /demo/grid { carry_out }
-import ./calls { random_grids }
-import ./cases { Case, random_network }
+import ./helpers/calls { random_grids }
+import ./helpers/cases { Case, random_network }
 
 // The patterns of a chain of matrices from a0 on, and then of a vector at its end.
 fn chain(length: Int) -> List<Text> {

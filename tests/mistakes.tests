@@ -3,8 +3,8 @@
 
 import axes { Span, SyntaxProblem, WrongInputCount, WrongRank }
 import random
-import ./calls { refusal }
-import ./cases { Case, ellipsis, names, random_case, underlined }
+import ./helpers/calls { refusal }
+import ./helpers/cases { Case, ellipsis, names, random_case, underlined }
 
 // With every name's size given, the mistake is all that's wrong.
 fn sound_case(seed: Int) -> Case { random_case(u32(seed)).with_every_size() }

@@ -1,7 +1,7 @@
 // Checks the cost and the peak of some known plans, in each order and under limits.
 
 import axes { OverLimit, Plan }
-import ./calls { figures, output }
+import ./helpers/calls { figures, output }
 
 fn both_orders(expression: Str, shapes: [List<Int>], given: [(Str, Int)] = []) -> (Plan, Plan) {
   (axes.plan(expression, shapes, given), axes.plan(expression, shapes, given, order: :cheapest))

@@ -3,7 +3,8 @@
 
 import axes { Span }
 import /demo/grid { Grid }
-import ./calls { output }
+import ./helpers/calls { explained, output }
+import ./helpers/cases { Case, random_case, underlined }
 
 fn shared(expression: Str, shapes: [List<Int>], given: [(Str, Int)] = []) -> Text {
   _ = axes.plan(expression, shapes, given) catch :shared_number(number, first, second) {
@@ -66,4 +67,57 @@ test "1 and () may be anywhere" {
 test "a name may have the same size as a number" {
   expect output(axes.plan("(h 2) -> (h r)", [[4]], [("r", 2)]))
     == Grid { shape: [4], elements: [3, 3, 7, 7] }
+}
+
+test "a shared number is underlined as it was written, with advice to use a name" {
+  expect explained("(幅 012) -> 12 幅", [[24]]) == """
+    12 is in two arrays, at bytes 5 and 13: use a name for an axis that arrays share
+      (幅 012) -> 12 幅
+          ^^^     ^^
+    """
+}
+
+// The leftmost number other than 1 that an earlier array also has, with its leftmost use and then
+// its own place.
+fn shared_number(case: Case) -> (Int, Span, Span)? {
+  arrays = (case.inputs + [case.output]).map(pattern => {
+    pattern.terms().filter(term => case.is_number(term.axis))
+  })
+
+  for at, terms in arrays {
+    for second in terms {
+      number = case.sizes[second.axis]
+      earlier = arrays[..at].flatten().filter(term => case.sizes[term.axis] == number)
+      if number != 1 and earlier is [first, ..] { return (number, first.span, second.span) }
+    }
+  }
+
+  none
+}
+
+test "a number is refused just when two arrays share it, whatever the shapes" {
+  var refused = Map<Int, Int>()
+  for seed in 0..3_000 {
+    case = random_case(u32(seed), may_share_numbers: true).with_every_size()
+    (number, first, second) = shared_number(case) else {
+      expect case.plan(case.shapes()).output_shape == case.shape(case.output)
+      continue
+    }
+
+    error = axes.Error.shared_number(number, first, second)
+    for shapes in [case.shapes(), [], case.shapes().map(shape => shape + [-1])] {
+      _ = case.plan(shapes) catch found {
+        expect found == error
+        continue
+      }
+
+      panic("{case.expression} was accepted")
+    }
+
+    expect error.spans() == [first, second]
+    expect error.explain(case.expression) == underlined("{error}", case.expression, [first, second])
+    refused.increment(number)
+  }
+
+  expect refused.size == 3 and refused.all((_, count) => count >= 20)
 }

@@ -1,7 +1,11 @@
-// Checks calls with a shorter ellipsis, whose expressions ask for no sum or repeat.
+// Checks that a shorter ellipsis only gets a repeat if its expression asks for a sum or a repeat.
 
 import axes { EllipsisUse, Order, Span }
-import ./calls { output, refusal }
+import random
+import /demo/grid { carry_out }
+import ./helpers/calls { explained, output, random_grids, refusal }
+import ./helpers/cases { Case, each_four_ellipses, random_case }
+import ./helpers/model { evaluate }
 
 fn ellipsis(input: Size, sizes: [Int], start: Size) -> EllipsisUse {
   EllipsisUse { input, sizes, span: Span { start, end: start + 3 } }
@@ -60,4 +64,78 @@ test "an expression that asks for a sum or a repeat keeps its plan" {
 
   outer = axes.plan("... i, ... j -> ... i j", [[2, 1], [2]])
   expect outer.output_shape == [2, 1, 2] and output(outer).elements == [1, 2, 2, 4]
+}
+
+test "an input is repeated along a leading axis that it lacks, as along a named one" {
+  plan = axes.plan("..., ... -> ... 2", [[2, 3], [3]])
+  expect plan.steps == axes.plan("a b, b -> a b 2", plan.input_shapes).steps
+  expect output(plan).elements == [1, 1, 4, 4, 9, 9, 4, 4, 10, 10, 18, 18]
+}
+
+// The error for a call that would need a repeat, though its expression asks for none.
+fn unasked_repeat(case: Case) -> axes.Error? {
+  if not case.only_rearranges() { return none }
+  short = try case.inputs.find_where(input => {
+    case.covered[..input.missing].any(axis => case.sizes[axis] != 1)
+  })
+
+  longest = try case.inputs.find_where(input => input.missing == 0)
+  :unasked_repeat(ellipsis_use(case, short), ellipsis_use(case, longest))
+}
+
+fn ellipsis_use(case: Case, input: Size) -> EllipsisUse {
+  pattern = case.inputs[input]
+  item = pattern.items.first_where(item => item.is_ellipsis()) else panic("it has no ellipsis")
+  EllipsisUse {
+    input,
+    sizes: case.covered_by(pattern).map(axis => case.sizes[axis]),
+    span: item.span,
+  }
+}
+
+test "a shorter ellipsis is refused just when it needs a repeat that wasn't asked for" {
+  set_time_limit(120s)
+
+  var rng = random.new(0), outcomes = Map<Text, Int>()
+  for seed in 0..4_000 {
+    case = random_case(u32(seed), are_arrays_alike: true).with_every_size()
+    if case.inputs.all(input => input.missing == 0) { continue }
+
+    if unasked_repeat(case) is some(error) {
+      for order in axes.Order.all { expect case.plan(case.shapes(), -1, order) fails error }
+      outcomes.increment("refused")
+      continue
+    }
+
+    grids = random_grids(case.shapes(), edit rng, 0, 100)
+    for order in axes.Order.all {
+      plan = case.plan(case.shapes(), order: order)
+      expect (case.expression, carry_out(plan, grids)) == (case.expression, evaluate(case, grids))
+    }
+
+    outcomes.increment(if case.only_rearranges() { "only lacks 1s" } else { "asked for" })
+  }
+
+  expect outcomes.size == 3 and outcomes.all((_, count) => count >= 50)
+}
+
+test "four short ellipses that line up get a plan, or the error for their first repeat" {
+  set_time_limit(120s)
+
+  each_four_ellipses((expression, shapes) => {
+    longest = shapes.max_by(shape => shape.size) else panic("there are inputs")
+    if not shapes.all(shape => longest.ends_with(shape)) { return }
+
+    if shapes.find_where(shape => longest[..longest.size - shape.size].has(2)) is some(input) {
+      other = shapes.find(longest) else panic("it's one of them")
+      expect explained(expression, shapes).starts_with(
+        "... is {shapes[input]} in input {input}, but {longest} in input {other}, so a repeat"
+      )
+
+      // A 2 in the output asks for a repeat.
+      expect axes.plan("{expression} 2", shapes).output_shape == longest + [2]
+    } else {
+      expect axes.plan(expression, shapes).output_shape == longest
+    }
+  })
 }

@@ -3,7 +3,7 @@
 
 import axes { BadGroup, EllipsisUse, Error, InputAxis, Source, Span, Use }
 import random
-import ./cases { Case, is_name, names, product, random_case, random_chain, underlined }
+import ./helpers/cases { Case, is_name, names, product, random_case, random_chain, underlined }
 
 data Call { case: Case, shapes: List<List<Int>>, given: List<(Int, Int)> }
 
@@ -357,4 +357,24 @@ test "the sizes that an error about a group shows are enough to rule out a plan"
   }
 
   expect lengths.size == 6 and lengths.all((_, count) => count >= 20)
+}
+
+test "after one size is changed, any plan still agrees with every input" (seed: u32, size: u8) {
+  var case = random_case(seed), shapes = case.shapes(), rng = random.new(seed)
+  input = rng.below(shapes.size)
+  if shapes[input].is_empty() { return }
+  changed = rng.below(shapes[input].size)
+  shapes[input][changed] = Int(size) % 13
+
+  plan = case.plan(shapes) catch _ { return }
+  expect case.given.all(axis => plan.sizes[names[axis]] == case.sizes[axis])
+  for axis, name in names {
+    if plan.sizes.get(name) is some(found) { case.sizes[axis] = found }
+  }
+
+  if case.groups(case.inputs[input])[changed] is [axis] and case.covered.has(axis) {
+    case.sizes[axis] = shapes[input][changed]
+  }
+
+  expect case.shapes() == shapes and case.shape(case.output) == plan.output_shape
 }

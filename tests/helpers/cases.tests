@@ -357,3 +357,19 @@ pub fn underlined(message: Str, expression: Str, spans: [Span]) -> Text {
   line = expression.replace("\t", " ").replace("\n", " ")
   "{message}\n  {line.trim_end()}\n  {marks}".trim_end()
 }
+
+// Tries every four shapes with up to three axes of size 1 or 2, on inputs that are just an
+// ellipsis.
+pub fn each_four_ellipses(check: fn(Str, [List<Int>])) {
+  var shapes = List<List<Int>>()
+  for rank in 0..=3 {
+    for bits in 0..(1 << rank) {
+      shapes.push(List.filled_by(rank, axis => 1 + (bits >> axis) % 2))
+    }
+  }
+
+  pairs = shapes.flat_map(a => shapes.map(b => (a, b)))
+  for (a, b) in pairs {
+    for (c, d) in pairs { check("..., ..., ..., ... -> ...", [a, b, c, d]) }
+  }
+}
