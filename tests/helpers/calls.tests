@@ -25,11 +25,9 @@ pub fn explained(expression: Str, shapes: [List<Int>], given: [(Str, Int)] = [])
 
 pub fn figures(plan: Plan) -> (i128, Int) { (plan.cost, plan.peak) }
 
-// Carries out a small plan, where each input holds 1, 2, 3 and so on.
+// Carries out a plan, where each input holds 1, 2, 3 and so on. This mustn't take the expression,
+// since a thorough run would vary it, and could then ask for a huge array.
 pub fn output(plan: Plan) -> Grid {
-  // A thorough run varies each expression, and may get a plan that's too large to carry out.
-  expect plan.peak <= 1_000
-
   grids = plan.input_shapes.map(shape => {
     Grid { shape, elements: List.filled_by(product(shape), at => at + 1) }
   })
