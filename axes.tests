@@ -68,45 +68,12 @@ test "an outer product repeats both inputs" {
   ]
 }
 
-test "no array may have more elements than an Int can count" {
-  huge = 1 << 32
-  expect plan("a -> a", [[Int.max_value()]]).output_shape == [Int.max_value()]
-  expect plan("a b -> b a", [[huge, huge]]) fails :too_large(_)
-  expect plan("a -> a 4294967296", [[huge]]) fails :too_large(_)
-  expect plan("a, b, a, b ->", [[huge], [huge], [huge], [huge]]) fails :too_large(_)
-  expect plan("a b z -> z b a", [[huge, huge, 0]]).output_shape == [0, huge, huge]
-  expect plan("a b z -> (a b) z", [[huge, huge, 0]]) fails :too_large(_)
-}
-
 test "a conflict underlines both uses" {
   expect explained("row mid, mid col -> row col", [[2, 3], [4, 5]]) == """
     mid is 3 in axis 1 of input 0, but 4 in axis 0 of input 1
       row mid, mid col -> row col
           ^^^  ^^^
     """
-}
-
-test "a bad split underlines the group, and where its sizes came from" {
-  expect explained("(h w), h -> w", [[12], [5]]) == """
-    axis 0 of input 0 has size 12, which isn't a multiple of 5 (h, from axis 0 of input 1)
-      (h w), h -> w
-      ^^^^^  ^
-    """
-}
-
-test "a group that doesn't multiply out underlines the other uses of its axes" {
-  expect explained("(h 2), h -> h", [[8], [5]]) == """
-    axis 0 of input 0 has size 8, which isn't 5 (h, from axis 0 of input 1) * 2
-      (h 2), h -> h
-      ^^^^^  ^
-    """
-}
-
-test "a limit's error gives both figures, and underlines nothing" {
-  error = Error.over_limit(OverLimit { limit: 5, needed: 6 })
-  expect error.spans() == []
-  expect error.explain("a -> a")
-    == "the limit on an array's elements is 5, but a plan needs 6\n  a -> a"
 }
 
 test "a negative size underlines its axis" {

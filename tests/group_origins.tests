@@ -1,7 +1,25 @@
 // Checks that an error about a group shows all that its known sizes were worked out from.
 
-import axes { Span }
-import ./helpers/calls { refusal }
+import axes { Error, Span }
+import ./helpers/calls { explained, refusal }
+import ./helpers/cases { product, random_case, random_chain }
+import ./helpers/damage { Call, Fact, damaged_call, divides, places, worded }
+
+test "a bad split underlines the group, and where its sizes came from" {
+  expect explained("(h w), h -> w", [[12], [5]]) == """
+    axis 0 of input 0 has size 12, which isn't a multiple of 5 (h, from axis 0 of input 1)
+      (h w), h -> w
+      ^^^^^  ^
+    """
+}
+
+test "a group that doesn't multiply out underlines the other uses of its axes" {
+  expect explained("(h 2), h -> h", [[8], [5]]) == """
+    axis 0 of input 0 has size 8, which isn't 5 (h, from axis 0 of input 1) * 2
+      (h 2), h -> h
+      ^^^^^  ^
+    """
+}
 
 test "an error shows the input that a known size was worked out from, and no other" {
   expression = "z, a, (a b), (b c) -> z c"
@@ -57,4 +75,50 @@ test "a group that's short of sizes only shows its own" {
       a, (a b), (b c d) ->
          ^^^^^  ^^^^^^^
     """
+}
+
+// Whether a reader of the error is told this fact's size, and where it is.
+fn Call.is_shown(self, fact: Fact, error: Error) -> Bool {
+  if fact.source is :number(span) { return error.spans().has(span) }
+  (message, source) = ("{error}", worded(fact.source))
+  if not places([fact.source]).all(span => error.spans().has(span)) { return false }
+  if message.contains("{source} has size {fact.size}") { return true }
+  [axis] = fact.group else return false
+  message.contains("{@case.labels[axis]} is {fact.size} in {source}")
+    or message.contains(" {fact.size} ({@case.labels[axis]}, from {source})")
+}
+
+// Whether any sizes meet these facts, with those that have been chosen. An axis that isn't 0 might
+// as well be 1, unless it divides one of the facts' sizes.
+fn can_meet(facts: [Fact], chosen: Map<Int, Int>) -> Bool {
+  [fact, ..] = facts else return true
+  axis = fact.group.first_where(each => not chosen.has(each))
+    else return product(fact.group.map(each => chosen[each])) == fact.size
+      and can_meet(facts[1..], chosen)
+
+  var more = copy chosen
+  for size in 0..=max(1, facts.map(each => each.size).max() else 0) {
+    if size > 1 and not facts.any(each => each.size > 0 and divides(size, each.size)) { continue }
+    more[axis] = size
+    if can_meet(facts, more) { return true }
+  }
+
+  false
+}
+
+test "the sizes that an error about a group shows are enough to rule out a plan" {
+  set_time_limit(120s)
+
+  var lengths = Map<Int, Int>()
+  for seed in u32(0)..3_000 {
+    call = damaged_call(seed, if seed % 2 == 0 { random_chain(seed) } else { random_case(seed) })
+    _ = call.plan() catch error {
+      if error is not :group_mismatch(_) | :uneven_split(_) { continue }
+      shown = call.facts().filter(fact => call.is_shown(fact, error))
+      expect ("{error}", can_meet(shown, Map())) == ("{error}", false)
+      lengths.increment(min(shown.size, 6))
+    }
+  }
+
+  expect lengths.size == 6 and lengths.all((_, count) => count >= 20)
 }

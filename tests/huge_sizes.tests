@@ -1,9 +1,20 @@
-// Plans random expressions with sizes near the limit of an Int, where a count could wrap around or
-// a step could fail its check.
+// Plans expressions with sizes near the limit of an Int, where a count could wrap around or a step
+// could fail its check.
 
+import axes
 import random
 import /demo/grid { Grid, carry_out }
 import ./helpers/cases { Case, Pattern, exact_product, names, random_case }
+
+test "no array may have more elements than an Int can count" {
+  huge = 1 << 32
+  expect axes.plan("a -> a", [[Int.max_value()]]).output_shape == [Int.max_value()]
+  expect axes.plan("a b -> b a", [[huge, huge]]) fails :too_large(_)
+  expect axes.plan("a -> a 4294967296", [[huge]]) fails :too_large(_)
+  expect axes.plan("a, b, a, b ->", [[huge], [huge], [huge], [huge]]) fails :too_large(_)
+  expect axes.plan("a b z -> z b a", [[huge, huge, 0]]).output_shape == [0, huge, huge]
+  expect axes.plan("a b z -> (a b) z", [[huge, huge, 0]]) fails :too_large(_)
+}
 
 const extremes: List<Int> = [0, 1, 1, 2, 3, 1 << 16, 1 << 31, 1 << 32, 1 << 62, Int.max_value()]
 

@@ -55,6 +55,13 @@ test "zero and negative limits have no special meaning" {
   })
 }
 
+test "a limit's error gives both figures, and underlines nothing" {
+  error = axes.Error.over_limit(OverLimit { limit: 5, needed: 6 })
+  expect error.spans() == []
+  expect error.explain("a -> a")
+    == "the limit on an array's elements is 5, but a plan needs 6\n  a -> a"
+}
+
 test "every other error comes before the limit's" {
   huge = 1 << 32
   expect axes.plan("h w -> h w c", [[2, 3]], limit: 0) fails :missing_size("c", _)

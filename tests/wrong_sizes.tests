@@ -1,62 +1,10 @@
 // Changes some sizes of a random case, and checks what the error says and where it points. What an
 // error may say is worked out from the case, with no call of the package.
 
-import axes { BadGroup, EllipsisUse, Error, InputAxis, Source, Span, Use }
+import axes { BadGroup, EllipsisUse, Error, Source, Span, Use }
 import random
-import ./helpers/cases { Case, is_name, names, product, random_case, random_chain, underlined }
-
-data Call { case: Case, shapes: List<List<Int>>, given: List<(Int, Int)> }
-
-// One place that says what some axes' sizes multiply to.
-data Fact { group: List<Int>, size: Int, source: Source }
-
-fn damaged_call(seed: u32, take case: Case) -> Call {
-  var rng = random.new(seed ^ 0x5eed)
-  var shapes = case.shapes(), given = case.given.map(axis => (axis, case.sizes[axis]))
-  for _ in 0..rng.below(4) {
-    size = if rng.chance(0.05) { -1 - rng.below(3) } else { rng.below(13) }
-    input = rng.below(shapes.size)
-    if rng.chance(0.7) and not shapes[input].is_empty() {
-      at = rng.below(shapes[input].size)
-      shapes[input][at] = size
-    } else if rng.choice(case.used().filter(is_name)) is some(axis) {
-      if rng.chance(0.7) { given.retain(pair => pair.0 != axis) }
-      given.push((axis, size))
-    }
-  }
-
-  Call { case, shapes, given }
-}
-
-fn Call.plan(self) -> axes.Plan {
-  axes.plan(@case.expression, @shapes, @given.map(((axis, size)) => (names[axis][..], size)))
-}
-
-fn Call.facts(self) -> List<Fact> {
-  var facts = @given.map(((axis, size)) => Fact { group: [axis], size, source: :given })
-  for pattern in @case.inputs + [@case.output] {
-    for term in pattern.terms().filter(term => @case.is_number(term.axis)) {
-      size = @case.sizes[term.axis]
-      facts.push(Fact { group: [term.axis], size, source: :number(term.span) })
-    }
-  }
-
-  for input, pattern in @case.inputs {
-    spans = pattern.items.flat_map(item => {
-      List.filled(if item.is_ellipsis() { @case.covered_by(pattern).size } else { 1 }, item.span)
-    })
-
-    for axis, group in @case.groups(pattern) {
-      facts.push(Fact {
-        group: group.filter(each => not @case.is_one(each)),
-        size: @shapes[input][axis],
-        source: :input(InputAxis { input, axis, span: spans[axis] }),
-      })
-    }
-  }
-
-  facts
-}
+import ./helpers/cases { is_name, names, product, random_case, random_chain, underlined }
+import ./helpers/damage { Call, Fact, damaged_call, divides, places, worded }
 
 fn Call.ellipsis_uses(self) -> List<EllipsisUse> {
   var uses = List<EllipsisUse>()
@@ -105,10 +53,6 @@ fn is_contradicted(fact: Fact, found: [List<(Int, Source)>]) -> Bool {
     1 => not divides(part, fact.size)
     else => false
   })
-}
-
-fn divides(part: Int, whole: Int) -> Bool {
-  if part == 0 { whole == 0 } else { whole % part == 0 }
 }
 
 // Checks that the error is true of the call, and returns its message and its places.
@@ -239,22 +183,6 @@ fn factors(group: BadGroup) -> Text {
   if parts.is_empty() { "1" } else { parts.join(" * ") }
 }
 
-fn worded(source: Source) -> Text {
-  if source is :input(place) {
-    "axis {place.axis} of input {place.input}"
-  } else {
-    "the given sizes"
-  }
-}
-
-fn places(sources: [Source]) -> List<Span> {
-  sources.filter_map(source => match source {
-    :input(place) => some(place.span)
-    :number(span) => some(span)
-    :given => none
-  })
-}
-
 // Returns the kind of outcome that the call had.
 fn check_outcome(call: Call) -> Text {
   plan = call.plan() catch error {
@@ -311,52 +239,6 @@ test "every error about sizes is true, and points to each place that it rests on
 
 test "so is one for any other seed" (seed: u32) {
   _ = check_outcome(damaged_call(seed, random_case(seed)))
-}
-
-// Whether a reader of the error is told this fact's size, and where it is.
-fn Call.is_shown(self, fact: Fact, error: Error) -> Bool {
-  if fact.source is :number(span) { return error.spans().has(span) }
-  (message, source) = ("{error}", worded(fact.source))
-  if not places([fact.source]).all(span => error.spans().has(span)) { return false }
-  if message.contains("{source} has size {fact.size}") { return true }
-  [axis] = fact.group else return false
-  message.contains("{@case.labels[axis]} is {fact.size} in {source}")
-    or message.contains(" {fact.size} ({@case.labels[axis]}, from {source})")
-}
-
-// Whether any sizes meet these facts, with those that have been chosen. An axis that isn't 0 might
-// as well be 1, unless it divides one of the facts' sizes.
-fn can_meet(facts: [Fact], chosen: Map<Int, Int>) -> Bool {
-  [fact, ..] = facts else return true
-  axis = fact.group.first_where(each => not chosen.has(each))
-    else return product(fact.group.map(each => chosen[each])) == fact.size
-      and can_meet(facts[1..], chosen)
-
-  var more = copy chosen
-  for size in 0..=max(1, facts.map(each => each.size).max() else 0) {
-    if size > 1 and not facts.any(each => each.size > 0 and divides(size, each.size)) { continue }
-    more[axis] = size
-    if can_meet(facts, more) { return true }
-  }
-
-  false
-}
-
-test "the sizes that an error about a group shows are enough to rule out a plan" {
-  set_time_limit(120s)
-
-  var lengths = Map<Int, Int>()
-  for seed in u32(0)..3_000 {
-    call = damaged_call(seed, if seed % 2 == 0 { random_chain(seed) } else { random_case(seed) })
-    _ = call.plan() catch error {
-      if error is not :group_mismatch(_) | :uneven_split(_) { continue }
-      shown = call.facts().filter(fact => call.is_shown(fact, error))
-      expect ("{error}", can_meet(shown, Map())) == ("{error}", false)
-      lengths.increment(min(shown.size, 6))
-    }
-  }
-
-  expect lengths.size == 6 and lengths.all((_, count) => count >= 20)
 }
 
 test "after one size is changed, any plan still agrees with every input" (seed: u32, size: u8) {
