@@ -1,4 +1,4 @@
-import ./tests/helpers/calls { explained }
+import ./tests/helpers/calls { byte_ranges, explained, figures, output, refusal }
 
 fn steps_for(expression: Str, shapes: [List<Int>], given: [(Str, Int)] = []) -> List<Text> {
   plan(expression, shapes, given).steps.map(step => "{step.array} {step.action} {step.shape}")
@@ -12,6 +12,23 @@ test "the spec's example splits an axis and moves another" {
     Step { array: 0, action: :reshape, shape: [8, 4, 5, 3] },
     Step { array: 0, action: :transpose([0, 3, 1, 2]), shape: [8, 3, 4, 5] },
   ]
+}
+
+test "an image is cut into patches, if they divide it" {
+  expression = "b c (h p1) (w p2) -> b (h w) (p1 p2 c)"
+  given: List<(Str, Int)> = [("p1", 16), ("p2", 16)]
+  expect steps_for(expression, [[32, 3, 224, 224]], given) == [
+    "0 reshape [32, 3, 14, 16, 14, 16]",
+    "0 transpose([0, 2, 4, 3, 5, 1]) [32, 14, 14, 16, 16, 3]",
+    "0 reshape [32, 196, 768]",
+  ]
+
+  expect figures(plan(expression, [[32, 3, 224, 224]], given)) == (0, 4_816_896)
+
+  error = refusal(expression, [[32, 3, 224, 225]], given)
+  expect "{error}"
+    == "axis 3 of input 0 has size 225, which isn't a multiple of 16 (p2, from the given sizes)"
+  expect byte_ranges(error) == [(11, 17)]
 }
 
 test "a step that would change nothing is left out" {
@@ -37,10 +54,29 @@ test "axes that the inputs lack are repeated" {
     == ["0 reshape [4, 5, 1, 1]", "0 repeat [4, 5, 2, 3]", "0 reshape [4, 10, 3]"]
 }
 
+test "a sum over an empty axis gives zeros, and a repeat along one gives nothing" {
+  summed = plan("a 0 -> a", [[3, 0]])
+  expect summed.output_shape == [3] and output(summed).elements == [0, 0, 0]
+  repeated = plan("a -> a 0", [[3]])
+  expect repeated.output_shape == [3, 0]
+  expect figures(summed) == (0, 3) and figures(repeated) == (0, 3)
+}
+
 test "a sum over a shared axis is a matmul" {
   expect steps_for("i j, j k -> i k", [[2, 3], [3, 4]]) == ["0 matmul(1) [2, 4]"]
   expect steps_for("... q d, ... k d -> ... q k", [[8, 5, 16], [8, 7, 16]])
     == ["1 transpose([0, 2, 1]) [8, 16, 7]", "0 matmul(1) [8, 5, 7]"]
+}
+
+test "attention's heads are merged after their matmul" {
+  expression = "b h i j, b h j d -> b i (h d)"
+  shapes: List<List<Int>> = [[2, 3, 4, 5], [2, 3, 5, 6]]
+  expect steps_for(expression, shapes) == [
+    "0 matmul(1) [2, 3, 4, 6]",
+    "0 transpose([0, 2, 1, 3]) [2, 4, 3, 6]",
+    "0 reshape [2, 4, 18]",
+  ]
+  expect figures(plan(expression, shapes)) == (720, 180)
 }
 
 test "an axis that only one input has is summed before the inputs meet" {

@@ -1,7 +1,7 @@
 // Checks that an error about a group shows all that its known sizes were worked out from.
 
 import axes { Error, Span }
-import ./helpers/calls { explained, refusal }
+import ./helpers/calls { byte_ranges, explained, refusal }
 import ./helpers/cases { product, random_case, random_chain }
 import ./helpers/damage { Call, Fact, damaged_call, divides, places, worded }
 
@@ -51,12 +51,25 @@ test "it shows each of several given sizes, and none that has no part in it" {
       + "w is 2 in the given sizes"
 }
 
+test "it shows the latest size first, and a given size that two others rest on once" {
+  expression = "(a b), (a c), (b c) ->"
+  error = refusal(expression, [[6], [10], [16]], [("a", 2)])
+  expect "{error}"
+    == "axis 0 of input 2 has size 16, which isn't 3 (b, from axis 0 of input 0) * 5 "
+      + "(c, from axis 0 of input 1); c is 5 because axis 0 of input 1 has size 10; "
+      + "b is 3 because axis 0 of input 0 has size 6; a is 2 in the given sizes"
+  expect byte_ranges(error) == [(14, 19), (0, 5), (7, 12)]
+
+  sizes = axes.plan(expression, [[6], [10], [15]], [("a", 2)]).sizes
+  expect sizes["b"] == 3 and sizes["c"] == 5
+}
+
 test "two equal numbers are both shown" {
   error = refusal("(2 h 2), (h k) ->", [[12], [5]])
   expect "{error}".ends_with(
     "has size 12; 2 is in the expression at byte 5; 2 is in the expression at byte 1"
   )
-  expect error.spans().map(span => (span.start, span.end)) == [(9, 14), (0, 7), (5, 6), (1, 2)]
+  expect byte_ranges(error) == [(9, 14), (0, 7), (5, 6), (1, 2)]
 }
 
 test "a size that many others rest on is shown once" {

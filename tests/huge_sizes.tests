@@ -4,6 +4,7 @@
 import axes
 import random
 import /demo/grid { Grid, carry_out }
+import ./helpers/calls { figures, refusal }
 import ./helpers/cases { Case, Pattern, exact_product, names, random_case }
 
 test "no array may have more elements than an Int can count" {
@@ -14,6 +15,16 @@ test "no array may have more elements than an Int can count" {
   expect axes.plan("a, b, a, b ->", [[huge], [huge], [huge], [huge]]) fails :too_large(_)
   expect axes.plan("a b z -> z b a", [[huge, huge, 0]]).output_shape == [0, huge, huge]
   expect axes.plan("a b z -> (a b) z", [[huge, huge, 0]]) fails :too_large(_)
+}
+
+test "an outer product may nearly fill an Int" {
+  (expression, most) = ("a, b -> a b", 9_223_372_032_559_808_512)
+  expect figures(axes.plan(expression, [[4_294_967_296], [2_147_483_647]])) == (most, most)
+
+  shapes: List<List<Int>> = [[4_294_967_296], [2_147_483_648]]
+  message = "the sizes [4294967296, 2147483648] make more elements than an Int can count"
+  expect "{refusal(expression, shapes)}" == message
+  expect "{refusal(expression, shapes, limit: 5, order: :cheapest)}" == message
 }
 
 const extremes: List<Int> = [0, 1, 1, 2, 3, 1 << 16, 1 << 31, 1 << 32, 1 << 62, Int.max_value()]

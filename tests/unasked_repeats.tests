@@ -3,7 +3,7 @@
 import axes { EllipsisUse, Order, Span }
 import random
 import /demo/grid { carry_out }
-import ./helpers/calls { explained, output, random_grids, refusal }
+import ./helpers/calls { byte_ranges, explained, output, random_grids, refusal }
 import ./helpers/cases { Case, each_four_ellipses, random_case }
 import ./helpers/model { evaluate }
 
@@ -47,6 +47,15 @@ test "an input that only lacks axes of size 1 isn't blamed" {
 test "groups, 1s and the order of the axes don't ask for a repeat" {
   expression = each("a ..., ... a -> (... a)", "(a 1) ..., ... (a) -> 1 ... a ()")
   expect refusal(expression, [[2, 5], [2]]) is :unasked_repeat(_, _)
+}
+
+test "a name of size 1 asks for a repeat, but no way of writing 1 does" {
+  plan = axes.plan("... c, ... c -> ... c r", [[2, 3], [3]], [("r", 1)])
+  expect plan.output_shape == [2, 3, 1] and output(plan).elements == [1, 4, 9, 4, 10, 18]
+
+  error = refusal("... 1, () ... -> 01 ...", [[2, 3, 1], [1, 3]])
+  expect error == :unasked_repeat(ellipsis(1, [3], 10), ellipsis(0, [2, 3], 0))
+  expect byte_ranges(error) == [(0, 3), (10, 13)]
 }
 
 test "ellipses that disagree keep their error" {

@@ -41,3 +41,8 @@ pub fn random_grids(shapes: [List<Int>], edit rng: random.Rng, least: Int, end: 
     Grid { shape, elements: List.filled_by(product(shape), _ => least + rng.below(end - least)) }
   })
 }
+
+// Where each of an error's places starts and ends, in order.
+pub fn byte_ranges(error: Error) -> List<(Int, Int)> {
+  error.spans().map(span => (span.start, span.end))
+}
