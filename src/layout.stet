@@ -146,13 +146,11 @@ fn add_numbers(edit equations: List<Equation>, pattern: Pattern) fails Error {
   claim if succeeds { has_number_equations(equations, pattern.items) }
   claim every each in equations[(old equations).size..] { is_number_equation(each) }
 
-  for item in pattern.items {
-    for term in item.terms {
-      if term.word is :number(size) {
-        equations.push(equation([:number(size, term.span.start)], size, :number(term.span)))
-      }
+  pattern.each_term(term => {
+    if term.word is :number(size) {
+      equations.push(equation([:number(size, term.span.start)], size, :number(term.span)))
     }
-  }
+  })
 }
 
 // Returns the axes of an array that an item stands for.
@@ -289,9 +287,9 @@ fn check_repeats(expression: Expression, shapes: [List<Int>], ranks: [Size]) fai
 fn asks_for_sum_or_repeat(expression: Expression) -> Bool {
   claim result == (not only_rearranges(expression))
 
-  in_output = axis_words(expression.output)
+  in_output = expression.output.axis_words()
   for input in expression.inputs {
-    in_input = axis_words(input)
+    in_input = input.axis_words()
     prove is_within(input.items, expression.output.items)
       == every word in in_input { word is not :number(_) and in_output.has(word) }
     prove is_within(expression.output.items, input.items)
@@ -302,21 +300,6 @@ fn asks_for_sum_or_repeat(expression: Expression) -> Bool {
   false
 }
 
-fn axis_words(pattern: Pattern) -> Set<Word> {
-  claim every word: Word {
-    result.has(word) == (word != :number(1) and mentions(pattern.items, word))
-  }
-
-  var words = Set<Word>()
-  for item in pattern.items {
-    for term in item.terms {
-      if term.word is not :number(1) { words.add(term.word) }
-    }
-  }
-
-  words
-}
-
 // Refuses an output axis that has no size, and a size that has no axis. That's probably a
 // misspelled name, and ignoring it would skip a check that the caller asked for.
 fn check_names(expression: Expression, given: [(Str, Int)]) fails Error {
@@ -324,15 +307,17 @@ fn check_names(expression: Expression, given: [(Str, Int)]) fails Error {
   claim if succeeds { names_match(expression, given) }
 
   var sized = Set<Text>()
-  for pattern in expression.inputs { sized.add_all(names_in(pattern)) }
+  for pattern in expression.inputs {
+    pattern.each_term(term => if term.word is :name(name) { sized.add(name) })
+  }
 
-  in_output = names_in(expression.output)
+  in_output = expression.output.axis_words()
   for (name, _) in given {
     invariant every each in sized {
       has_name(expression, each) and is_sized(each, expression, given)
     }
 
-    if not sized.has(name) and not in_output.has(name) {
+    if not sized.has(name) and not in_output.has(:name(name)) {
       span = syntax.find_any_spelling(name, expression) else fail :unused_size(name)
       fail :given_spelling(name, span)
     }
@@ -340,24 +325,9 @@ fn check_names(expression: Expression, given: [(Str, Int)]) fails Error {
     sized.add(name)
   }
 
-  for item in expression.output.items {
-    for term in item.terms {
-      if term.word is :name(name) and not sized.has(name) { fail :missing_size(name, term.span) }
-    }
-  }
-}
-
-fn names_in(pattern: Pattern) -> Set<Text> {
-  claim every name in result { mentions(pattern.items, :name(name)) }
-
-  var names = Set<Text>()
-  for item in pattern.items {
-    for term in item.terms {
-      if term.word is :name(name) { names.add(name) }
-    }
-  }
-
-  names
+  expression.output.each_term(term => {
+    if term.word is :name(name) and not sized.has(name) { fail Error.missing_size(name, term.span) }
+  })
 }
 
 pub Axis is Shown {

@@ -37,23 +37,19 @@ fn check_against(first_uses: Map<Int, Span>, pattern: Pattern) fails Error {
     if succeeds and has_numbers_of(first_uses, earlier) { not have_same_number(pattern, earlier) }
   }
 
-  for item in pattern.items {
-    for term in item.terms {
-      if term.word is :number(number) and number != 1 and first_uses.get(number) is some(first) {
-        fail :shared_number(number, first, term.span)
-      }
+  pattern.each_term(term => {
+    if term.word is :number(number) and number != 1 and first_uses.get(number) is some(first) {
+      fail Error.shared_number(number, first, term.span)
     }
-  }
+  })
 }
 
 fn add_first_uses(edit first_uses: Map<Int, Span>, pattern: Pattern) {
-  for item in pattern.items {
-    for term in item.terms {
-      if term.word is :number(number) and not first_uses.has(number) {
-        first_uses[number] = term.span
-      }
+  pattern.each_term(term => {
+    if term.word is :number(number) and not first_uses.has(number) {
+      first_uses[number] = term.span
     }
-  }
+  })
 }
 
 spec fn has_numbers_of(first_uses: Map<Int, Span>, pattern: Pattern) -> Bool {

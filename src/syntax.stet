@@ -22,6 +22,28 @@ pub fn Item.is_ellipsis(self) -> Bool { not @is_group and @has_ellipsis() }
 
 fn Item.has_ellipsis(self) -> Bool { @terms.any(term => term.word is :ellipsis) }
 
+// Visits every term from left to right, whichever item it's in.
+pub fn Pattern.each_term<E>(self, visit: fn(Term) fails E) fails E {
+  for item in @items {
+    for term in item.terms { visit(term) }
+  }
+}
+
+// Every word but 1, which stands for no axis.
+pub fn Pattern.axis_words(self) -> Set<Word> {
+  claim every word in result {
+    word != :number(1) and @items.any(item => item.terms.any(term => term.word == word))
+  }
+
+  claim every item in @items {
+    every term in item.terms { term.word == :number(1) or result.has(term.word) }
+  }
+
+  var words = Set<Word>()
+  @each_term(term => if term.word is not :number(1) { words.add(term.word) })
+  words
+}
+
 pub spec fn has_one_ellipsis_at_most(items: [Item]) -> Bool {
   every i in 0..items.size {
     every j in 0..i {
@@ -226,24 +248,27 @@ fn check_spellings(expression: Expression) fails Error {
 
   var first_uses = Map<Text, Term>()
   for pattern in expression.inputs + [expression.output] {
-    for term in pattern.items.flat_map(item => item.terms) {
-      :name(name) = term.word else continue
+    pattern.each_term(term => {
+      :name(name) = term.word else return
       first = first_uses.get_or_insert(unicode.nfc(name), term)
-      if first.word != term.word { fail :two_spellings(name, first.span, term.span) }
-    }
+      if first.word != term.word { fail Error.two_spellings(name, first.span, term.span) }
+    })
   }
 }
 
 // The leftmost place that has this name, however it's spelled there.
 pub fn find_any_spelling(name: Str, expression: Expression) -> Span? {
   wanted = unicode.nfc(name)
+  var found: Span? = none
   for pattern in expression.inputs + [expression.output] {
-    for term in pattern.items.flat_map(item => item.terms) {
-      if term.word is :name(written) and unicode.nfc(written) == wanted { return term.span }
-    }
+    pattern.each_term(term => {
+      if found is none and term.word is :name(written) and unicode.nfc(written) == wanted {
+        found = term.span
+      }
+    })
   }
 
-  none
+  found
 }
 
 fn is_at_pattern_end(scanner: scan.Scanner) -> Bool {
