@@ -6,10 +6,11 @@ part layout_proofs
 
 import ./errors { EllipsisUse, Error, InputAxis, Source, WrongInputCount, WrongRank }
 import ./meaning {
-  are_lined_up, covered_by, covered_in, disagree, has_name, is_bare_ellipsis, is_end_of,
+  are_lined_up, covered_by, covered_in, disagree, is_bare_ellipsis, is_end_of,
   is_first_disagreement, is_first_repeat, is_real_ellipsis, is_within, longest_before,
-  longest_covered, mentions, needs_repeat, only_rearranges,
+  longest_covered, needs_repeat, only_rearranges,
 }
+import ./names { check_names, names_match }
 import ./syntax { Expression, Item, Pattern, Term, Word, has_one_ellipsis_at_most }
 
 // An axis that's never split any further.
@@ -298,36 +299,6 @@ fn asks_for_sum_or_repeat(expression: Expression) -> Bool {
   }
 
   false
-}
-
-// Refuses an output axis that has no size, and a size that has no axis. That's probably a
-// misspelled name, and ignoring it would skip a check that the caller asked for.
-fn check_names(expression: Expression, given: [(Str, Int)]) fails Error {
-  claim succeeds or fails :unused_size(_) | :given_spelling(_, _) | :missing_size(_, _)
-  claim if succeeds { names_match(expression, given) }
-
-  var sized = Set<Text>()
-  for pattern in expression.inputs {
-    pattern.each_term(term => if term.word is :name(name) { sized.add(name) })
-  }
-
-  in_output = expression.output.axis_words()
-  for (name, _) in given {
-    invariant every each in sized {
-      has_name(expression, each) and is_sized(each, expression, given)
-    }
-
-    if not sized.has(name) and not in_output.has(:name(name)) {
-      span = syntax.find_any_spelling(name, expression) else fail :unused_size(name)
-      fail :given_spelling(name, span)
-    }
-
-    sized.add(name)
-  }
-
-  expression.output.each_term(term => {
-    if term.word is :name(name) and not sized.has(name) { fail Error.missing_size(name, term.span) }
-  })
 }
 
 pub Axis is Shown {

@@ -172,21 +172,6 @@ pub spec fn describes(
     }
 }
 
-// Whether every given name is in the expression, and every name in the output can get a size.
-pub spec fn names_match(expression: Expression, given: [(Str, Int)]) -> Bool {
-  (every (name, _) in given { has_name(expression, name) })
-    and every item in expression.output.items {
-      every term in item.terms {
-        if term.word is :name(name) { is_sized(name, expression, given) }
-      }
-    }
-}
-
-pub spec fn is_sized(name: Text, expression: Expression, given: [(Str, Int)]) -> Bool {
-  (any (other, _) in given { other == name })
-    or any input in expression.inputs { mentions(input.items, :name(name)) }
-}
-
 pub proof fn count_groups(items: [Item], ellipsis_rank: Size) {
   require has_one_ellipsis_at_most(items)
   claim pattern_groups(items, ellipsis_rank).size == rank_of(items, ellipsis_rank)

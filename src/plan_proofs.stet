@@ -3,8 +3,7 @@
 import ./errors { BadGroup, Use }
 import ./layout {
   Axis, Equation, Layout, has_equation, has_every_equation, has_groups_of, has_no_unasked_repeat,
-  has_number_equations, has_only_true_equations, is_true, item_groups, names_match, pattern_groups,
-  term_axes,
+  has_number_equations, has_only_true_equations, is_true, item_groups, pattern_groups, term_axes,
 }
 import ./meaning {
   are_lined_up, are_only_sizes, are_right_sizes, covered_in, from_end, group_size, has_name,
@@ -12,6 +11,7 @@ import ./meaning {
   longest_before, longest_covered, mentions, no_sizes_fit, only_rearranges, output_shape_of,
   shape_of, shows_enough, word_size,
 }
+import ./names { names_match }
 import ./planner { keeps_every_axis, lacks_only_ones }
 import ./shapes { product, product_of_join }
 import ./solver {
