@@ -1,17 +1,19 @@
 // Matches an expression with its inputs' shapes, and lists what that says about the axes' sizes.
+// It leaves the names, the ranks and unasked repeats to be checked by modules of their own.
 
 must only panic explicitly
 
 part layout_proofs
 
-import ./errors { EllipsisUse, Error, InputAxis, Source, WrongInputCount, WrongRank }
+import ./errors { Error, InputAxis, Source, WrongInputCount }
 import ./meaning {
-  are_lined_up, covered_by, covered_in, disagree, is_bare_ellipsis, is_end_of,
-  is_first_disagreement, is_first_repeat, is_real_ellipsis, is_within, longest_before,
-  longest_covered, needs_repeat, only_rearranges,
+  are_lined_up, covered_by, covered_in, is_bare_ellipsis, is_first_disagreement, is_first_repeat,
+  longest_covered, only_rearranges,
 }
 import ./names { check_names, names_match }
-import ./syntax { Expression, Item, Pattern, Term, Word, has_one_ellipsis_at_most }
+import ./ranks { check_ranks, covered_count, rank_of }
+import ./repeats { check_repeats, has_no_unasked_repeat }
+import ./syntax { Expression, Item, Pattern, Term, has_one_ellipsis_at_most }
 
 // An axis that's never split any further.
 pub type Axis =
@@ -58,19 +60,20 @@ pub fn lay_out(expression: Expression, shapes: [List<Int>], given: [(Str, Int)])
   }
 
   check_names(expression, given)
-  ranks = ellipsis_ranks(expression.inputs, shapes)
+  ellipses = check_ranks(expression.inputs, shapes)
 
   var equations = known_equations(expression, given), inputs = List<List<Group>>()
   spec known = equations
   for input, pattern in expression.inputs {
     invariant inputs.size == input and known.is_prefix_of(equations)
 
-    proof count_groups(pattern.items, ranks[input])
-    inputs.push(add_input(edit equations, input, pattern, shapes[input], ranks[input]))
+    covered = covered_count(ellipses.uses[input])
+    proof count_groups(pattern.items, covered)
+    inputs.push(add_input(edit equations, input, pattern, shapes[input], covered))
   }
 
-  check_repeats(expression, shapes, ranks)
-  longest = ranks.max() else 0
+  check_repeats(expression, shapes, ellipses)
+  longest = covered_count(ellipses.longest)
   output = expression.output.items.flat_map(item => groups_of(item, longest))
   Layout { inputs, output, equations }
 }
@@ -171,134 +174,6 @@ fn groups_of(item: Item, ellipsis_rank: Size) -> List<Group> {
   }
 
   if item.is_ellipsis() { axes.map(axis => List.filled(1, axis)) } else { [axes] }
-}
-
-// Checks each input's number of axes, and returns how many of them its ellipsis covers.
-fn ellipsis_ranks(patterns: [Pattern], shapes: [List<Int>]) -> List<Size> fails Error {
-  proved require patterns.size == shapes.size
-  claim succeeds or fails :wrong_rank(_) | :ellipsis_conflict(_, _)
-  claim if fails :ellipsis_conflict(first, second) {
-    is_first_disagreement(first, second, patterns, shapes)
-  }
-
-  claim if succeeds { are_lined_up(patterns, shapes) }
-  claim if succeeds { are_ranks_of(result, patterns, shapes) }
-
-  var ranks = List<Size>(), earlier = List<EllipsisUse>(), longest = List<Int>()
-  for input, pattern in patterns {
-    invariant longest == covered_in(longest_before(input, patterns, shapes), patterns, shapes)
-    invariant every done in 0..input { is_end_of(covered_in(done, patterns, shapes), longest) }
-    invariant ranks.size == input and every done, rank in ranks {
-      rank == covered_in(done, patterns, shapes).size
-        and shapes[done].size == rank_of(patterns[done].items, rank)
-    }
-
-    invariant every use in earlier {
-      use.input < input and is_real_ellipsis(use, patterns, shapes)
-    }
-
-    invariant every i, use in earlier {
-      every j in 0..i { earlier[j].input < use.input }
-    }
-
-    invariant every done in 0..input {
-      covered_in(done, patterns, shapes).is_empty() or any use in earlier { use.input == done }
-    }
-
-    found = ellipsis_use(input, pattern, shapes[input])
-    ranks.push(found?.sizes.size else 0)
-    use = found else continue
-
-    // The longest ends with each earlier one, so sizes that line up with it line up with them all.
-    if not line_up(longest, use.sizes) {
-      first = earlier.first_where(other => not line_up(other.sizes, use.sizes))
-        else panic("the longest is one of the earlier ones")
-      fail :ellipsis_conflict(first, use)
-    }
-
-    if use.sizes.size > longest.size { longest = use.sizes }
-    earlier.push(use)
-  }
-
-  ranks
-}
-
-fn line_up(a: [Int], b: [Int]) -> Bool {
-  claim result == (not disagree(a, b))
-
-  a.ends_with(b) or b.ends_with(a)
-}
-
-fn ellipsis_use(input: Size, pattern: Pattern, shape: [Int]) -> EllipsisUse? fails Error {
-  claim if succeeds {
-    (result is not none) == pattern.items.any(item => is_bare_ellipsis(item))
-  }
-
-  claim if succeeds {
-    shape.size == rank_of(pattern.items, result?.sizes.size else 0)
-  }
-
-  claim if succeeds and result is some(use) {
-    use.input == input
-      and use.sizes == covered_by(pattern.items, shape)
-      and any item in pattern.items { is_bare_ellipsis(item) and item.span == use.span }
-  }
-
-  at = pattern.items.find_where(item => item.is_ellipsis())
-  fits = if at is none {
-    shape.size == pattern.items.size
-  } else {
-    shape.size >= pattern.items.size - 1
-  }
-
-  if not fits {
-    fail :wrong_rank(WrongRank { input, shape, span: pattern.span })
-  }
-
-  start = try at
-  end = start + shape.size - (pattern.items.size - 1)
-  EllipsisUse { input, sizes: shape[start..end], span: pattern.items[start].span }
-}
-
-// Refuses an ellipsis that's too short for an expression that asks for no sum or repeat. Its input
-// has probably lost an axis by mistake.
-fn check_repeats(expression: Expression, shapes: [List<Int>], ranks: [Size]) fails Error {
-  proved require are_ranks_of(ranks, expression.inputs, shapes),
-    are_lined_up(expression.inputs, shapes)
-  claim succeeds or fails :unasked_repeat(_, _)
-  claim if succeeds { has_no_unasked_repeat(expression, shapes) }
-  claim if fails :unasked_repeat(short, longest) {
-    only_rearranges(expression) and is_first_repeat(short, longest, expression.inputs, shapes)
-  }
-
-  at = ranks.find(ranks.max() else return) else panic("the largest is one of them")
-  longest = ellipsis_use(at, expression.inputs[at], shapes[at]) else return
-
-  // A reshape can add the axes of size 1 at the front.
-  leading_ones = longest.sizes.find_where(size => size != 1) else return
-  input = ranks.find_where(rank => rank < longest.sizes.size - leading_ones) else return
-  if asks_for_sum_or_repeat(expression) { return }
-
-  short = ellipsis_use(input, expression.inputs[input], shapes[input])
-    else panic("every array has an ellipsis")
-  fail :unasked_repeat(short, longest)
-}
-
-// A number is an axis that no other array has.
-fn asks_for_sum_or_repeat(expression: Expression) -> Bool {
-  claim result == (not only_rearranges(expression))
-
-  in_output = expression.output.axis_words()
-  for input in expression.inputs {
-    in_input = input.axis_words()
-    prove is_within(input.items, expression.output.items)
-      == every word in in_input { word is not :number(_) and in_output.has(word) }
-    prove is_within(expression.output.items, input.items)
-      == every word in in_output { word is not :number(_) and in_input.has(word) }
-    if in_input != in_output or in_input.any(word => word is :number(_)) { return true }
-  }
-
-  false
 }
 
 pub Axis is Shown {

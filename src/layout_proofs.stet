@@ -21,31 +21,6 @@ pub spec fn pattern_groups(items: [Item], ellipsis_rank: Size) -> [[Axis]] {
   items.flat_map(item => item_groups(item, ellipsis_rank))
 }
 
-// How many axes an array with this pattern has.
-spec fn rank_of(items: [Item], ellipsis_rank: Int) -> Int {
-  if items.any(item => is_bare_ellipsis(item)) {
-    items.size - 1 + ellipsis_rank
-  } else {
-    items.size
-  }
-}
-
-// Whether each input's ellipsis covers this many axes, and that leaves one for each other item.
-spec fn are_ranks_of(ranks: [Size], patterns: [Pattern], shapes: [List<Int>]) -> Bool {
-  ranks.size == patterns.size == shapes.size
-    and (ranks.max() else 0) == longest_covered(patterns, shapes).size
-    and every input, rank in ranks {
-      rank == covered_in(input, patterns, shapes).size
-        and shapes[input].size == rank_of(patterns[input].items, rank)
-    }
-}
-
-pub spec fn has_no_unasked_repeat(expression: Expression, shapes: [List<Int>]) -> Bool {
-  not only_rearranges(expression) or every input in 0..expression.inputs.size {
-    not needs_repeat(input, expression.inputs, shapes)
-  }
-}
-
 // Whether each array has the groups that its pattern describes.
 pub spec fn has_groups_of(layout: Layout, expression: Expression, shapes: [List<Int>]) -> Bool {
   longest = longest_covered(expression.inputs, shapes).size

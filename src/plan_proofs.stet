@@ -2,8 +2,8 @@
 
 import ./errors { BadGroup, Use }
 import ./layout {
-  Axis, Equation, Layout, has_equation, has_every_equation, has_groups_of, has_no_unasked_repeat,
-  has_number_equations, has_only_true_equations, is_true, item_groups, pattern_groups, term_axes,
+  Axis, Equation, Layout, has_equation, has_every_equation, has_groups_of, has_number_equations,
+  has_only_true_equations, is_true, item_groups, pattern_groups, term_axes,
 }
 import ./meaning {
   are_lined_up, are_only_sizes, are_right_sizes, covered_in, from_end, group_size, has_name,
@@ -13,6 +13,7 @@ import ./meaning {
 }
 import ./names { names_match }
 import ./planner { keeps_every_axis, lacks_only_ones }
+import ./repeats { has_no_unasked_repeat }
 import ./shapes { product, product_of_join }
 import ./solver {
   Guess, Sizes, are_names_of, axis_size, explains, is_derived, is_origin, is_stated, is_unsolvable,
