@@ -4,9 +4,11 @@
 must only panic explicitly
 
 import ./errors { Error }
-import ./meaning { are_lined_up, is_first_repeat, is_within, needs_repeat, only_rearranges }
+import ./meaning {
+  are_lined_up, is_first_repeat, is_within, mentions, needs_repeat, only_rearranges,
+}
 import ./ranks { Ellipses, are_ellipses_of, covered_count }
-import ./syntax { Expression }
+import ./syntax { Expression, Pattern, Word }
 
 pub fn check_repeats(expression: Expression, shapes: [List<Int>], ellipses: Ellipses) fails Error {
   proved require are_ellipses_of(ellipses, expression.inputs, shapes),
@@ -32,9 +34,9 @@ pub fn check_repeats(expression: Expression, shapes: [List<Int>], ellipses: Elli
 fn asks_for_sum_or_repeat(expression: Expression) -> Bool {
   claim result == (not only_rearranges(expression))
 
-  in_output = expression.output.axis_words()
+  in_output = axis_words(expression.output)
   for input in expression.inputs {
-    in_input = input.axis_words()
+    in_input = axis_words(input)
     prove is_within(input.items, expression.output.items)
       == every word in in_input { word is not :number(_) and in_output.has(word) }
     prove is_within(expression.output.items, input.items)
@@ -43,6 +45,19 @@ fn asks_for_sum_or_repeat(expression: Expression) -> Bool {
   }
 
   false
+}
+
+// Every word but 1, which stands for no axis.
+fn axis_words(pattern: Pattern) -> Set<Word> {
+  claim every word in result { word != :number(1) and mentions(pattern.items, word) }
+
+  claim every item in pattern.items {
+    every term in item.terms { term.word == :number(1) or result.has(term.word) }
+  }
+
+  var words = Set<Word>()
+  pattern.each_term(term => if term.word is not :number(1) { words.add(term.word) })
+  words
 }
 
 pub spec fn has_no_unasked_repeat(expression: Expression, shapes: [List<Int>]) -> Bool {

@@ -29,21 +29,6 @@ pub fn Pattern.each_term<E>(self, visit: fn(Term) fails E) fails E {
   }
 }
 
-// Every word but 1, which stands for no axis.
-pub fn Pattern.axis_words(self) -> Set<Word> {
-  claim every word in result {
-    word != :number(1) and @items.any(item => item.terms.any(term => term.word == word))
-  }
-
-  claim every item in @items {
-    every term in item.terms { term.word == :number(1) or result.has(term.word) }
-  }
-
-  var words = Set<Word>()
-  @each_term(term => if term.word is not :number(1) { words.add(term.word) })
-  words
-}
-
 pub spec fn has_one_ellipsis_at_most(items: [Item]) -> Bool {
   every i in 0..items.size {
     every j in 0..i {
