@@ -17,7 +17,7 @@ import ./repeats { has_no_unasked_repeat }
 import ./shapes { product, product_of_join }
 import ./solver {
   Guess, Sizes, are_names_of, axis_size, explains, is_derived, is_origin, is_stated, is_unsolvable,
-  satisfies, settled_size_is_forced, settles, solved_shape,
+  satisfies, settled_size_is_forced, settles, size_or_one, solved_shape,
 }
 import ./syntax { Expression, Item, Term }
 
@@ -240,7 +240,7 @@ proof fn solved_shape_is_written(
   claim solved_shape(pattern_groups(items, covered.size), solution)
     == shape_of(items, sizes, covered)
 
-  shape_of_groups(items, axis => solution.get(axis)?.size else 1, sizes, covered)
+  shape_of_groups(items, axis => size_or_one(axis, solution), sizes, covered)
 }
 
 proof fn shape_of_groups(

@@ -5,7 +5,7 @@ must only panic explicitly
 import ./errors { Error }
 import ./layout { Axis, Group, Layout }
 import ./shapes { element_count }
-import ./solver { Sizes, size_of, solved_shape }
+import ./solver { Sizes, size_of, size_or_one, solved_shape }
 import ./steps { Action, Step, has_no_sum_or_repeat }
 
 // An array partway through the plan. Its elements are ordered by `axes`, however `shape` groups
@@ -251,6 +251,10 @@ fn Planner.batch_shape(self, batch: [Axis], rows: [Axis], columns: [Axis]) -> Li
   batch_sizes + matrix
 }
 
-fn Planner.sizes_of(self, axes: [Axis]) -> List<Int> { axes.map(axis => size_of(axis, @sizes)) }
+fn Planner.sizes_of(self, axes: [Axis]) -> List<Int> {
+  claim result == axes.map(axis => size_or_one(axis, @sizes))
+
+  axes.map(axis => size_of(axis, @sizes))
+}
 
 fn count(sizes: [Int]) -> Int fails Error { element_count(sizes) else fail :too_large(sizes) }

@@ -7,7 +7,7 @@ part solver_proofs
 import ./errors { BadGroup, Error, Origin, Use }
 import ./layout { Axis, Equation }
 import ./meaning { from_end }
-import ./shapes { element_count, last_factor_is_forced, product, split }
+import ./shapes { element_count, is_shape, last_factor_is_forced, product, split }
 
 pub type Sizes = Map<Axis, Use>
 
@@ -15,15 +15,23 @@ pub fn size_of(axis: Axis, sizes: Sizes) -> Int {
   sizes.get(axis)?.size else panic("every axis is in an equation")
 }
 
+// An unknown size counts as 1, which leaves a product of the others as it is.
+pub spec fn size_or_one(axis: Axis, sizes: Sizes) -> Int { sizes.get(axis)?.size else 1 }
+
+// The product of the sizes that are known for these axes.
+spec fn known_product(axes: [Axis], sizes: Sizes) -> Int {
+  product(axes.map(axis => size_or_one(axis, sizes)))
+}
+
 // Whether the equation's axes all have sizes, and these multiply to its size.
 pub spec fn satisfies(sizes: Sizes, equation: Equation) -> Bool {
   (every axis in equation.axes { sizes.has(axis) })
-    and product(equation.axes.map(axis => sizes.get(axis)?.size else 1)) == equation.size
+    and known_product(equation.axes, sizes) == equation.size
 }
 
 // The shape of an array whose axes are these groups.
 pub spec fn solved_shape(groups: [List<Axis>], sizes: Sizes) -> [Int] {
-  groups.map(group => product(group.map(axis => sizes.get(axis)?.size else 1)))
+  groups.map(group => known_product(group, sizes))
 }
 
 // Whether each size came from an equation in which it was the only unknown, when they're found in
@@ -234,9 +242,17 @@ fn check(equation: Equation, sizes: Sizes, reasons: [read Equation]) fails Error
   fail :group_mismatch(blame(equation, sizes, reasons))
 }
 
-// An unknown size counts as 1, which leaves the product of the others.
 fn known_sizes(equation: Equation, sizes: Sizes) -> List<Int> {
-  equation.axes.map(axis => sizes.get(axis)?.size else 1)
+  claim is_shape(result) and product(result) == known_product(equation.axes, sizes)
+
+  var known = List<Int>()
+  for at, axis in equation.axes {
+    invariant is_shape(known) and product(known) == known_product(equation.axes[..at], sizes)
+
+    if sizes.get(axis) is some(use) { known.push(use.size) }
+  }
+
+  known
 }
 
 fn unknown_axes(equation: Equation, sizes: Sizes) -> List<Axis> {

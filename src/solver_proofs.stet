@@ -136,8 +136,7 @@ proof fn new_size_has_reason(
 ) {
   require are_reasons(reasons, before), settles(equation, axis, use, before.entry_list())
   require equation.axes.filter(each => not before.has(each)) == [axis]
-  require product(equation.axes.map(each => before.get(each)?.size else 1)) * use.size
-    == equation.size
+  require known_product(equation.axes, before) * use.size == equation.size
   require if axis is :name(name) { use.name == name }
   require after.entry_list() == before.entry_list() + [MapEntry { key: axis, value: use }]
   require every other: Axis {
@@ -147,8 +146,8 @@ proof fn new_size_has_reason(
   claim are_reasons(reasons + [equation], after)
 
   prove every reason in reasons { satisfies(after, reason) } by {
-    prove reason.axes.map(each => after.get(each)?.size else 1)
-      == reason.axes.map(each => before.get(each)?.size else 1)
+    prove reason.axes.map(each => size_or_one(each, after))
+      == reason.axes.map(each => size_or_one(each, before))
   }
 
   product_with_new_size(equation.axes, before, after, axis, use)
@@ -160,9 +159,8 @@ proof fn product_with_new_size(axes: [Axis], before: Sizes, after: Sizes, axis: 
     after.get(other) == if other == axis { some(use) } else { before.get(other) }
   }
 
-  claim product(axes.map(each => after.get(each)?.size else 1))
-    == product(axes.map(each => before.get(each)?.size else 1))
-      * if axes.has(axis) { use.size } else { 1 }
+  claim known_product(axes, after)
+    == known_product(axes, before) * if axes.has(axis) { use.size } else { 1 }
 
   if not axes.is_empty() {
     product_with_new_size(axes[..axes.size - 1], before, after, axis, use)
@@ -211,7 +209,7 @@ pub proof fn settled_size_is_forced(
   place = equation.axes.find(found[at].key) else return
   only_place(equation.axes, place)
   last_factor_is_forced(
-    equation.axes.map(axis => sizes.get(axis)?.size else 1),
+    equation.axes.map(axis => size_or_one(axis, sizes)),
     equation.axes.map(size_for),
     place,
   )
@@ -223,7 +221,7 @@ proof fn only_place(axes: [Axis], at: Int) {
 }
 
 proof fn uneven_split_contradicts(equation: Equation, sizes: Sizes) {
-  spec known = product(equation.axes.map(axis => sizes.get(axis)?.size else 1))
+  spec known = known_product(equation.axes, sizes)
 
   require every size: Int { known * size != equation.size }
   require equation.axes.filter(axis => not sizes.has(axis)).size == 1
@@ -241,12 +239,12 @@ proof fn uneven_split_contradicts(equation: Equation, sizes: Sizes) {
 
 proof fn mismatch_contradicts(equation: Equation, sizes: Sizes) {
   require equation.axes.filter(axis => not sizes.has(axis)).is_empty()
-  require product(equation.axes.map(axis => sizes.get(axis)?.size else 1)) != equation.size
+  require known_product(equation.axes, sizes) != equation.size
   claim contradicts(sizes, equation)
 }
 
 proof fn last_size_is_forced(equation: Equation, sizes: Sizes, axis: Axis, size: Int) {
-  spec known = product(equation.axes.map(each => sizes.get(each)?.size else 1))
+  spec known = known_product(equation.axes, sizes)
 
   require equation.axes.filter(each => not sizes.has(each)) == [axis]
   require known != 0, known * size == equation.size
@@ -264,7 +262,7 @@ proof fn unknown_axes_make_up_the_rest(equation: Equation, sizes: Sizes) {
   claim every guess: Guess {
     if guess.agrees_on(equation.axes, sizes) {
       guess.size_of(equation.axes)
-        == product(equation.axes.map(axis => sizes.get(axis)?.size else 1))
+        == known_product(equation.axes, sizes)
           * guess.size_of(equation.axes.filter(axis => not sizes.has(axis)))
     }
   } by {
@@ -275,8 +273,7 @@ proof fn unknown_axes_make_up_the_rest(equation: Equation, sizes: Sizes) {
 proof fn known_times_unknown(axes: [Axis], sizes: Sizes, guess: Guess) {
   require guess.agrees_on(axes, sizes)
   claim guess.size_of(axes)
-    == product(axes.map(axis => sizes.get(axis)?.size else 1))
-      * guess.size_of(axes.filter(axis => not sizes.has(axis)))
+    == known_product(axes, sizes) * guess.size_of(axes.filter(axis => not sizes.has(axis)))
 
   last = axes.last() else return
   before = axes[..axes.size - 1]
@@ -284,8 +281,7 @@ proof fn known_times_unknown(axes: [Axis], sizes: Sizes, guess: Guess) {
   size = axis_size(last, guess.named, guess.covered)
   unknown = before.filter(axis => not sizes.has(axis))
   prove guess.size_of(axes) == guess.size_of(before) * size
-  prove product(axes.map(axis => sizes.get(axis)?.size else 1))
-    == product(before.map(axis => sizes.get(axis)?.size else 1)) * (sizes.get(last)?.size else 1)
+  prove known_product(axes, sizes) == known_product(before, sizes) * size_or_one(last, sizes)
   if sizes.has(last) {
     prove axes.filter(axis => not sizes.has(axis)) == unknown
     prove sizes.get(last)?.size == size
