@@ -17,7 +17,7 @@ import ./repeats { has_no_unasked_repeat }
 import ./shapes { product, product_of_join }
 import ./solver {
   Guess, Sizes, are_names_of, axis_size, explains, is_derived, is_origin, is_stated, is_unsolvable,
-  satisfies, settled_size_is_forced, settles, size_or_one, solved_shape,
+  satisfies, settled_size_is_forced, size_or_one, solved_shape,
 }
 import ./syntax { Expression, Item, Term }
 
@@ -467,10 +467,8 @@ proof fn only_solution(
 
   if count == 0 { return }
   only_solution(solution, equations, size_of, count - 1)
-  known = solution.entry_list()[..count - 1]
   last = solution.entry_list()[count - 1]
-  equation = equations.first_where(each => settles(each, last.key, last.value, known)) else return
-  settled_size_is_forced(equation, solution, count - 1, size_of)
+  settled_size_is_forced(last.value.reason, solution, count - 1, size_of)
 }
 
 pub proof fn rearranging_keeps_every_axis(

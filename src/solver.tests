@@ -2,14 +2,15 @@ import ./errors { InputAxis, Span }
 import ./layout
 import ./syntax
 
-fn solution(text: Str, shapes: [List<Int>], given: [(Str, Int)] = []) -> Sizes {
-  solve(layout.lay_out(syntax.parse(text), shapes, given).equations)
+fn solution(text: Str, shapes: [List<Int>], given: [(Str, Int)] = []) -> List<Text> {
+  laid_out = layout.lay_out(syntax.parse(text), shapes, given)
+  solve(laid_out.equations).map((axis, found) => "{axis}={found.size}")
 }
 
 // Returns the sizes in alphabetical order, or the error.
 fn solved(text: Str, shapes: [List<Int>], given: [(Str, Int)] = []) -> Text {
   sizes = solution(text, shapes, given) catch e { return "{e}" }
-  sizes.map((_, use) => "{use.name}={use.size}").sorted().join(" ")
+  sizes.sorted().join(" ")
 }
 
 expect solved("batch (h w) c -> batch c h w", [[8, 12, 3]], [("h", 4)]) == "batch=8 c=3 h=4 w=3"

@@ -22,12 +22,12 @@ pub spec fn Guess.solves(self, equations: [Equation]) -> Bool {
 }
 
 spec fn Guess.agrees_with(self, sizes: Sizes) -> Bool {
-  every axis, use in sizes { axis_size(axis, @named, @covered) == use.size }
+  every axis, found in sizes { axis_size(axis, @named, @covered) == found.size }
 }
 
 spec fn Guess.agrees_on(self, axes: [Axis], sizes: Sizes) -> Bool {
   every axis in axes {
-    if sizes.get(axis) is some(use) { axis_size(axis, @named, @covered) == use.size }
+    if sizes.get(axis) is some(found) { axis_size(axis, @named, @covered) == found.size }
   }
 }
 
@@ -65,24 +65,21 @@ pub spec fn explains(group: BadGroup, equations: [Equation]) -> Bool {
 
 // Whether the error is about this equation, and its origins are enough to fix the known sizes
 // there.
-spec fn is_traced(group: BadGroup, equation: Equation, sizes: Sizes, reasons: [Equation]) -> Bool {
+spec fn is_traced(group: BadGroup, equation: Equation, sizes: Sizes) -> Bool {
   group.source == equation.source
     and group.size == equation.size
-    and are_from(group.origins, reasons)
+    and are_from(group.origins, reasons_of(sizes))
     and every guess: Guess {
-      if guess.meets_origins(group.origins, reasons) { guess.agrees_on(equation.axes, sizes) }
+      if guess.meets_origins(group.origins, reasons_of(sizes)) {
+        guess.agrees_on(equation.axes, sizes)
+      }
     }
 }
 
-proof fn traces_explain(
-  equation: Equation,
-  equations: [Equation],
-  sizes: Sizes,
-  reasons: [Equation],
-) {
-  require equations.has(equation), every reason in reasons { equations.has(reason) }
+proof fn traces_explain(equation: Equation, equations: [Equation], sizes: Sizes) {
+  require equations.has(equation), is_derived(sizes.entry_list(), equations)
   claim every group: BadGroup {
-    if is_traced(group, equation, sizes, reasons)
+    if is_traced(group, equation, sizes)
         and contradicts(sizes, equation)
         and equation.axes is not [:name(_)] {
       explains(group, equations)
@@ -111,70 +108,66 @@ pub spec fn Guess.meets_origins(self, origins: [Origin], equations: [Equation]) 
   }
 }
 
-spec fn Guess.agrees_on_needed(self, needed: Set<Axis>, found: [MapEntry<Axis, Use>]) -> Bool {
+spec fn Guess.agrees_on_needed(self, needed: Set<Axis>, found: [MapEntry<Axis, Finding>]) -> Bool {
   every entry in found {
     if needed.has(entry.key) { axis_size(entry.key, @named, @covered) == entry.value.size }
   }
 }
 
-// Whether each size came from the equation at its position, and from sizes before it.
-spec fn are_reasons(reasons: [Equation], sizes: Sizes) -> Bool {
-  reasons.size == sizes.size and every at, entry in sizes.entry_list() {
-    settles(reasons[at], entry.key, entry.value, sizes.entry_list()[..at])
-      and satisfies(sizes, reasons[at])
-      and if entry.key is :name(name) { entry.value.name == name }
+spec fn reasons_of(sizes: Sizes) -> [Equation] {
+  sizes.entry_list().map(entry => entry.value.reason)
+}
+
+// Whether each size meets its reason, which settled it from the sizes before it.
+spec fn follow_from_reasons(sizes: Sizes) -> Bool {
+  every at, entry in sizes.entry_list() {
+    settles(entry.value.reason, entry.key, sizes.entry_list()[..at])
+      and satisfies(sizes, entry.value.reason)
   }
 }
 
-proof fn new_size_has_reason(
-  reasons: [Equation],
-  equation: Equation,
+proof fn new_size_has_reason(before: Sizes, after: Sizes, axis: Axis, found: Finding) {
+  require follow_from_reasons(before), settles(found.reason, axis, before.entry_list())
+  require found.reason.axes.filter(each => not before.has(each)) == [axis]
+  require known_product(found.reason.axes, before) * found.size == found.reason.size
+  require after.entry_list() == before.entry_list() + [MapEntry { key: axis, value: found }]
+  require every other: Axis {
+    after.get(other) == if other == axis { some(found) } else { before.get(other) }
+  }
+
+  claim follow_from_reasons(after)
+
+  prove every entry in before.entry_list() { satisfies(after, entry.value.reason) } by {
+    prove entry.value.reason.axes.map(each => size_or_one(each, after))
+      == entry.value.reason.axes.map(each => size_or_one(each, before))
+  }
+
+  product_with_new_size(found.reason.axes, before, after, axis, found)
+}
+
+proof fn product_with_new_size(
+  axes: [Axis],
   before: Sizes,
   after: Sizes,
   axis: Axis,
-  use: Use,
+  found: Finding,
 ) {
-  require are_reasons(reasons, before), settles(equation, axis, use, before.entry_list())
-  require equation.axes.filter(each => not before.has(each)) == [axis]
-  require known_product(equation.axes, before) * use.size == equation.size
-  require if axis is :name(name) { use.name == name }
-  require after.entry_list() == before.entry_list() + [MapEntry { key: axis, value: use }]
-  require every other: Axis {
-    after.get(other) == if other == axis { some(use) } else { before.get(other) }
-  }
-
-  claim are_reasons(reasons + [equation], after)
-
-  prove every reason in reasons { satisfies(after, reason) } by {
-    prove reason.axes.map(each => size_or_one(each, after))
-      == reason.axes.map(each => size_or_one(each, before))
-  }
-
-  product_with_new_size(equation.axes, before, after, axis, use)
-}
-
-proof fn product_with_new_size(axes: [Axis], before: Sizes, after: Sizes, axis: Axis, use: Use) {
   require not before.has(axis), axes.count_of(axis) <= 1
   require every other: Axis {
-    after.get(other) == if other == axis { some(use) } else { before.get(other) }
+    after.get(other) == if other == axis { some(found) } else { before.get(other) }
   }
 
   claim known_product(axes, after)
-    == known_product(axes, before) * if axes.has(axis) { use.size } else { 1 }
+    == known_product(axes, before) * if axes.has(axis) { found.size } else { 1 }
 
   if not axes.is_empty() {
-    product_with_new_size(axes[..axes.size - 1], before, after, axis, use)
+    product_with_new_size(axes[..axes.size - 1], before, after, axis, found)
   }
 }
 
 proof fn reason_forces_size(reason: Equation, sizes: Sizes, at: Int) {
   require 0 <= at < sizes.size, satisfies(sizes, reason)
-  require settles(
-    reason,
-    sizes.entry_list()[at].key,
-    sizes.entry_list()[at].value,
-    sizes.entry_list()[..at],
-  )
+  require settles(reason, sizes.entry_list()[at].key, sizes.entry_list()[..at])
   claim every guess: Guess {
     if guess.size_of(reason.axes) == reason.size and every entry in sizes.entry_list()[..at] {
       if reason.axes.has(entry.key) {
@@ -198,7 +191,7 @@ pub proof fn settled_size_is_forced(
 ) {
   spec found = sizes.entry_list()
 
-  require 0 <= at < found.size, settles(equation, found[at].key, found[at].value, found[..at])
+  require 0 <= at < found.size, settles(equation, found[at].key, found[..at])
   require satisfies(sizes, equation), product(equation.axes.map(size_for)) == equation.size
   require every entry in found[..at] {
     if equation.axes.has(entry.key) { size_for(entry.key) == entry.value.size }
