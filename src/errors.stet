@@ -190,9 +190,10 @@ pub Error is Shown {
           + "to ask for one, name the axes that it lacks, as in \"b ..., ... -> b ...\""
       :conflict(first, second) =>
         "{first.name} is {first.size} in {first.source}, but {second.size} in {second.source}"
-      :group_mismatch(group) => "{group.heading()}, which isn't {group.factors()}{group.reasons()}"
+      :group_mismatch(group) =>
+        "{group.heading()}, which isn't {group.factors()}{group.derivation()}"
       :uneven_split(group) =>
-        "{group.heading()}, which isn't a multiple of {group.factors()}{group.reasons()}"
+        "{group.heading()}, which isn't a multiple of {group.factors()}{group.derivation()}"
       :ambiguous_split(group) =>
         "{group.heading()}, which isn't enough to find {group.unknown.join(" and ")}"
       :too_large(sizes) => "the sizes {sizes} make more elements than an Int can count"
@@ -222,10 +223,21 @@ fn printable(name: Str) -> Text {
   shown
 }
 
-fn BadGroup.spans(self) -> List<Span> {
+// Each origin, and whether it's of one of the group's own known sizes.
+fn BadGroup.marked_origins(self) -> List<(read Origin, Bool)> {
   known = Set.of(@known)
-  earlier = @origins.map(origin => origin.use).filter(use => not known.has(use))
-  @source.spans() + (@known + earlier).flat_map(use => use.source.spans())
+  var marked = List<(read Origin, Bool)>()
+  for origin in @origins { marked.push((origin, known.has(origin.use))) }
+  marked
+}
+
+fn BadGroup.spans(self) -> List<Span> {
+  var spans = @source.spans() + @known.flat_map(use => use.source.spans())
+  for (origin, is_factor) in @marked_origins() {
+    if not is_factor { spans += origin.use.source.spans() }
+  }
+
+  spans
 }
 
 fn BadGroup.heading(self) -> Text { "{@source} has size {@size}" }
@@ -244,21 +256,20 @@ fn BadGroup.factors(self) -> Text {
 }
 
 // What the factors leave out of how their sizes were found.
-fn BadGroup.reasons(self) -> Text {
-  known = Set.of(@known)
-  var reasons = ""
-  for origin in @origins {
+fn BadGroup.derivation(self) -> Text {
+  var text = ""
+  for (origin, is_factor) in @marked_origins() {
     use = origin.use
     if origin.group_size is some(size) {
-      reasons.add("; {use.name} is {use.size} because {use.source} has size {size}")
-    } else if known.has(use) {
+      text.add("; {use.name} is {use.size} because {use.source} has size {size}")
+    } else if is_factor {
       continue
     } else if use.source is :number(span) {
-      reasons.add("; {use.size} is in the expression at byte {span.start}")
+      text.add("; {use.size} is in the expression at byte {span.start}")
     } else {
-      reasons.add("; {use.name} is {use.size} in {use.source}")
+      text.add("; {use.name} is {use.size} in {use.source}")
     }
   }
 
-  reasons
+  text
 }
