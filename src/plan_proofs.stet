@@ -30,6 +30,21 @@ import ./solver {
 }
 import ./syntax { Expression, Item, Term }
 
+// A proof's lists may be of any length, but an ellipsis's axes are numbered by a Size. So a lemma
+// that turns covered sizes into axes needs this, which holds of any shape that a caller can pass.
+spec fn is_countable(covered: [Int]) -> Bool { Size.of(covered.size) is not none }
+
+// Whether the layout's equations are true of the call, even if they have no solution.
+pub spec fn is_true_layout(
+  expression: Expression,
+  shapes: [List<Int>],
+  given: [(Str, Int)],
+  layout: Layout,
+) -> Bool {
+  is_countable(longest_covered(expression.inputs, shapes))
+    and has_only_true_equations(layout, expression, shapes, given)
+}
+
 // Whether the layout is the call's, and the solution meets its equations without a guess.
 pub spec fn is_solution(
   expression: Expression,

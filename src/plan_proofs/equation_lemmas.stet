@@ -10,7 +10,7 @@ proof fn lone_axis_is_solved(axis: Axis, size: Int, equations: [Equation], solut
 }
 
 spec fn has_solved_ellipsis(covered: [Int], solution: Sizes) -> Bool {
-  Size.of(covered.size) is not none and every index in 0..covered.size {
+  is_countable(covered) and every index in 0..covered.size {
     solution.get(:ellipsis(index))?.size == from_end(covered, index)
   }
 }
@@ -46,8 +46,7 @@ proof fn right_sizes_meet_equations(
 ) {
   spec covered = longest_covered(expression.inputs, shapes)
 
-  require Size.of(covered.size) is not none
-  require has_only_true_equations(layout, expression, shapes, given)
+  require is_true_layout(expression, shapes, given, layout)
   require are_right_sizes(sizes, expression, shapes, given)
 
   claim every equation in layout.equations {
@@ -66,7 +65,7 @@ proof fn right_sizes_meet_equation(
 ) {
   spec covered = longest_covered(expression.inputs, shapes)
 
-  require Size.of(covered.size) is not none
+  require is_countable(covered)
   require is_true(equation, expression.inputs, shapes, given)
   require are_right_sizes(sizes, expression, shapes, given)
 

@@ -55,7 +55,7 @@ spec fn agrees(
   sizes: Map<Text, Int>,
   covered: [Int],
 ) -> Bool {
-  Size.of(covered.size) is not none
+  is_countable(covered)
     and (every index in 0..covered.size { size_of(:ellipsis(index)) == from_end(covered, index) })
     and every term in terms {
       match term.word {
@@ -72,8 +72,7 @@ proof fn shape_of_groups(
   sizes: Map<Text, Int>,
   covered: [Int],
 ) {
-  require Size.of(covered.size) is not none,
-    every item in items { agrees(size_of, item.terms, sizes, covered) }
+  require is_countable(covered), every item in items { agrees(size_of, item.terms, sizes, covered) }
   claim pattern_groups(items, covered.size).map(group => product(group.map(size_of)))
     == shape_of(items, sizes, covered)
 

@@ -9,8 +9,7 @@ pub proof fn stated_uses_are_real(
   given: [(Str, Int)],
   layout: Layout,
 ) {
-  require Size.of(longest_covered(expression.inputs, shapes).size) is not none
-  require has_only_true_equations(layout, expression, shapes, given)
+  require is_true_layout(expression, shapes, given, layout)
   claim every use: Use {
     if is_stated(:name(use.name), use, layout.equations) { is_real(use, expression, shapes, given) }
   } by {
@@ -22,7 +21,7 @@ pub proof fn stated_uses_are_real(
 }
 
 proof fn lone_name_is_whole_axis(name: Text, items: [Item], at: Int, covered: [Int]) {
-  require Size.of(covered.size) is not none
+  require is_countable(covered)
   require pattern_groups(items, covered.size).get(at) == [Axis.name(name)]
   claim is_whole_axis(name, items, at, covered)
 
@@ -39,8 +38,7 @@ pub proof fn no_sizes_fit_if_unsolvable(
   given: [(Str, Int)],
   layout: Layout,
 ) {
-  require Size.of(longest_covered(expression.inputs, shapes).size) is not none
-  require has_only_true_equations(layout, expression, shapes, given)
+  require is_true_layout(expression, shapes, given, layout)
   claim if is_unsolvable(layout.equations) { no_sizes_fit(expression, shapes, given) }
 
   covered = longest_covered(expression.inputs, shapes)
@@ -58,8 +56,7 @@ pub proof fn explanations_show_enough(
   given: [(Str, Int)],
   layout: Layout,
 ) {
-  require Size.of(longest_covered(expression.inputs, shapes).size) is not none
-  require has_only_true_equations(layout, expression, shapes, given)
+  require is_true_layout(expression, shapes, given, layout)
   claim every group: BadGroup {
     if explains(group, layout.equations) {
       has_shown_sizes(group, shapes, given) and shows_enough(group, expression, shapes)
@@ -76,8 +73,7 @@ proof fn explanation_shows_enough(
   given: [(Str, Int)],
   layout: Layout,
 ) {
-  require Size.of(longest_covered(expression.inputs, shapes).size) is not none
-  require has_only_true_equations(layout, expression, shapes, given)
+  require is_true_layout(expression, shapes, given, layout)
   require explains(group, layout.equations)
   claim has_shown_sizes(group, shapes, given)
   claim shows_enough(group, expression, shapes)
@@ -105,11 +101,10 @@ proof fn shown_sizes_rule_out(
   other_given: [(Str, Int)],
   sizes: Map<Text, Int>,
 ) {
-  require Size.of(longest_covered(expression.inputs, shapes).size) is not none
-  require has_only_true_equations(layout, expression, shapes, given)
+  require is_true_layout(expression, shapes, given, layout)
   require explains(group, layout.equations)
   require have_same_ranks(shapes, others), has_shown_sizes(group, others, other_given)
-  require Size.of(longest_covered(expression.inputs, others).size) is not none
+  require is_countable(longest_covered(expression.inputs, others))
   claim not are_right_sizes(sizes, expression, others, other_given)
 
   if not are_right_sizes(sizes, expression, others, other_given) { return }
