@@ -61,14 +61,57 @@ pub fn plan(
   limit: Int? = none,
   order: Order = :left_to_right,
 ) -> Plan fails Error {
-  claim terminates
+  // First come the claims about plans, in README.md's order.
   claim if succeeds { result.input_shapes == input_shapes }
-  claim if succeeds { is_valid(input_shapes, result.steps, result.output_shape) }
 
-  // A name has one size everywhere: in the given sizes, in each input and in the output.
+  // A name has one size everywhere: in the given sizes, in each input and in the output. And
+  // the ellipses' sizes line up.
   claim if succeeds and syntax.parse(expression) returns parsed {
     are_right_sizes(result.sizes, parsed, input_shapes, given)
       and result.output_shape == output_shape_of(parsed, result.sizes, input_shapes)
+  }
+
+  // No size is a guess, since no other would have fitted.
+  claim if succeeds and syntax.parse(expression) returns parsed {
+    are_only_sizes(result.sizes, parsed, input_shapes, given)
+  }
+
+  // Nothing is summed or repeated when the expression asks for neither, whatever the shapes.
+  claim if succeeds and syntax.parse(expression) returns parsed and only_rearranges(parsed) {
+    has_no_sum_or_repeat(result.steps)
+      and every shape in input_shapes { product(shape) == product(result.output_shape) }
+  }
+
+  // The cost and the peak are those of the steps.
+  claim if succeeds { result.cost == cost_of(input_shapes, result.steps) }
+  claim if succeeds { is_peak_of(result.peak, input_shapes, result.steps) }
+
+  // No array has more elements than the limit.
+  claim if succeeds and limit is some(most) { stays_within(most, input_shapes, result.steps) }
+
+  // Planning never loops forever.
+  claim terminates
+
+  // The steps fit together, which is checked on every call.
+  claim if succeeds { is_valid(input_shapes, result.steps, result.output_shape) }
+
+  // So without sums or repeats, no element is lost or invented.
+  claim if succeeds and result.steps.all(step => not step.action.sums_or_repeats()) {
+    every shape in input_shapes { product(shape) == product(result.output_shape) }
+  }
+
+  // The rest are about errors, also in README.md's order.
+
+  // A call is never told that its sizes disagree when there are some that would have fitted.
+  claim if fails :conflict(_, _) | :group_mismatch(_) | :uneven_split(_)
+      and syntax.parse(expression) returns parsed {
+    no_sizes_fit(parsed, input_shapes, given)
+  }
+
+  // An error about a group shows sizes that the call has, and no change to the others would help.
+  claim if fails :group_mismatch(group) | :uneven_split(group)
+      and syntax.parse(expression) returns parsed {
+    has_shown_sizes(group, input_shapes, given) and shows_enough(group, parsed, input_shapes)
   }
 
   // A conflict points to two real uses of one name, which disagree.
@@ -84,36 +127,8 @@ pub fn plan(
     is_first_disagreement(first, second, parsed.inputs, input_shapes)
   }
 
-  // A call is never told that its sizes disagree when there are some that would have fitted.
-  claim if fails :conflict(_, _) | :group_mismatch(_) | :uneven_split(_)
-      and syntax.parse(expression) returns parsed {
-    no_sizes_fit(parsed, input_shapes, given)
-  }
-
-  // An error about a group shows sizes that the call has, and no change to the others would help.
-  claim if fails :group_mismatch(group) | :uneven_split(group)
-      and syntax.parse(expression) returns parsed {
-    has_shown_sizes(group, input_shapes, given) and shows_enough(group, parsed, input_shapes)
-  }
-
-  // No size is a guess, since no other would have fitted.
-  claim if succeeds and syntax.parse(expression) returns parsed {
-    are_only_sizes(result.sizes, parsed, input_shapes, given)
-  }
-
-  // Without sums or repeats, no element is lost or invented.
-  claim if succeeds and result.steps.all(step => not step.action.sums_or_repeats()) {
-    every shape in input_shapes { product(shape) == product(result.output_shape) }
-  }
-
-  // Nor does a plan sum or repeat when its expression asks for neither, whatever the shapes.
-  claim if succeeds and syntax.parse(expression) returns parsed and only_rearranges(parsed) {
-    has_no_sum_or_repeat(result.steps)
-      and every shape in input_shapes { product(shape) == product(result.output_shape) }
-  }
-
-  // No other expression is refused for a repeat, and the error shows the first input that needs
-  // one.
+  // Only an expression that asks for no sum or repeat is refused for one, and the error shows the
+  // first input that needs it.
   claim if fails :unasked_repeat(short, longest) and syntax.parse(expression) returns parsed {
     only_rearranges(parsed) and is_first_repeat(short, longest, parsed.inputs, input_shapes)
   }
@@ -132,13 +147,6 @@ pub fn plan(
       and syntax.parse(expression) returns parsed
       and is_in_two_arrays(number, first, second, parsed)
   }
-
-  // The cost and the peak are those of the steps.
-  claim if succeeds { result.cost == cost_of(input_shapes, result.steps) }
-  claim if succeeds { is_peak_of(result.peak, input_shapes, result.steps) }
-
-  // No array has more elements than the limit.
-  claim if succeeds and limit is some(most) { stays_within(most, input_shapes, result.steps) }
 
   // Only a call with a limit is refused for one, and it's told that limit and a higher one.
   claim if fails :over_limit(over) { limit == over.limit and over.needed > over.limit }

@@ -40,17 +40,20 @@ pub fn lay_out(expression: Expression, shapes: [List<Int>], given: [(Str, Int)])
   claim if succeeds { has_only_true_equations(result, expression, shapes, given) }
   claim if succeeds { names_match(expression, given) }
   claim if succeeds { are_lined_up(expression.inputs, shapes) }
+  claim if succeeds { has_no_unasked_repeat(expression, shapes) }
+
+  claim succeeds
+    or fails :wrong_input_count(_)
+    or fails :unused_size(_) | :given_spelling(_, _) | :missing_size(_, _)
+    or fails :wrong_rank(_) | :ellipsis_conflict(_, _)
+    or fails :negative_size(_, _) | :unasked_repeat(_, _)
   claim if fails :ellipsis_conflict(first, second) {
     is_first_disagreement(first, second, expression.inputs, shapes)
   }
 
-  claim if succeeds { has_no_unasked_repeat(expression, shapes) }
   claim if fails :unasked_repeat(short, longest) {
     only_rearranges(expression) and is_first_repeat(short, longest, expression.inputs, shapes)
   }
-
-  claim never fails :conflict(_, _) | :group_mismatch(_) | :uneven_split(_)
-  claim never fails :shared_number(_, _, _) | :over_limit(_)
 
   if shapes.size != expression.inputs.size {
     fail :wrong_input_count(WrongInputCount {

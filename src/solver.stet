@@ -70,6 +70,9 @@ pub fn solve(equations: [Equation]) -> Sizes fails Error {
   // No size is guessed: a group is only split when just one of its sizes is unknown.
   claim if succeeds { is_derived(result.entry_list(), equations) }
 
+  claim succeeds
+    or fails :conflict(_, _) | :group_mismatch(_) | :uneven_split(_) | :ambiguous_split(_)
+
   // A conflict points to two real uses of one name, which disagree.
   claim if fails :conflict(first, second) {
     first.name == second.name
@@ -85,9 +88,6 @@ pub fn solve(equations: [Equation]) -> Sizes fails Error {
 
   // An error about a group shows enough of the equations to prove that.
   claim if fails :group_mismatch(group) | :uneven_split(group) { explains(group, equations) }
-
-  claim never fails :shared_number(_, _, _) | :over_limit(_) | :ellipsis_conflict(_, _)
-  claim never fails :unasked_repeat(_, _)
 
   sizes = infer(equations)
 
