@@ -168,7 +168,7 @@ pub fn plan(
   sizes = solver.named_sizes(solution)
   proof plan_proofs.sizes_are_right(written, input_shapes, given, laid_out, solution, sizes)
   proof plan_proofs.no_other_sizes_fit(written, input_shapes, given, laid_out, solution, sizes)
-  proof plan_proofs.rearranging_keeps_every_axis(written, input_shapes, given, laid_out, solution)
+  proof plan_proofs.rearranging_needs_no_repeat(written, input_shapes, given, laid_out, solution)
   Plan {
     input_shapes,
     output_shape: chosen.output_shape,

@@ -72,7 +72,7 @@ fn total_cost(inputs: [List<Int>], steps: [Step]) -> i128 {
       :reshape | :transpose(_) | :sum(_) | :repeat => 0
     }
 
-    cost = add_costs(cost, i128(count(step.shape)) * per_element)
+    cost = add_costs(cost, i128(count_or_panic(step.shape)) * per_element)
     last_size = step.shape.last()
   }
 
@@ -90,18 +90,18 @@ fn largest_count(inputs: [List<Int>], steps: [Step]) -> Int {
       any done in inputs { product(done) == peak }
     }
 
-    peak = max(peak, count(shape))
+    peak = max(peak, count_or_panic(shape))
   }
 
   for at, step in steps {
     invariant inputs.is_empty() or is_peak_of(peak, inputs, steps[..at])
 
-    peak = max(peak, count(step.shape))
+    peak = max(peak, count_or_panic(step.shape))
   }
 
   peak
 }
 
-fn count(shape: [Int]) -> Int {
+fn count_or_panic(shape: [Int]) -> Int {
   element_count(shape) else panic("every array in a plan fits")
 }

@@ -7,7 +7,7 @@ import ./errors { Error, OverLimit }
 import ./figures { Figures, cost_of, is_peak_of, measure }
 import ./full_search
 import ./layout { Layout }
-import ./planner { Merge, keeps_every_axis }
+import ./planner { Merge, needs_no_sum_or_repeat }
 import ./quick_search
 import ./solver { Sizes, solved_shape }
 import ./steps { Step, has_no_sum_or_repeat, is_valid }
@@ -25,7 +25,7 @@ pub spec fn Problem.is_solved_by(self, candidate: Candidate) -> Bool {
     and candidate.output_shape == solved_shape(@layout.output, @sizes)
     and candidate.figures.cost == cost_of(@input_shapes, candidate.steps)
     and is_peak_of(candidate.figures.peak, @input_shapes, candidate.steps)
-    and if keeps_every_axis(@layout, @sizes) { has_no_sum_or_repeat(candidate.steps) }
+    and if needs_no_sum_or_repeat(@layout, @sizes) { has_no_sum_or_repeat(candidate.steps) }
 }
 
 pub fn Problem.choose(self, order: Order, limit: Int?) -> Candidate fails Error {

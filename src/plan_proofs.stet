@@ -21,7 +21,7 @@ import ./meaning {
   shape_of, shows_enough, word_size,
 }
 import ./names { names_match }
-import ./planner { keeps_every_axis, lacks_only_ones }
+import ./planner { lacks_only_ones, needs_no_sum_or_repeat }
 import ./repeats { has_no_unasked_repeat }
 import ./shapes { product, product_of_join }
 import ./solver {

@@ -27,7 +27,7 @@ type Planner {
 }
 
 // Whether every input has just the axes that the output has, though it may lack some of size 1.
-pub spec fn keeps_every_axis(layout: Layout, sizes: Sizes) -> Bool {
+pub spec fn needs_no_sum_or_repeat(layout: Layout, sizes: Sizes) -> Bool {
   every groups in layout.inputs {
     lacks_only_ones(groups.flat_map(group => group), layout.output.flat_map(group => group), sizes)
   }
@@ -35,7 +35,7 @@ pub spec fn keeps_every_axis(layout: Layout, sizes: Sizes) -> Bool {
 
 // Whether every remaining array has just these axes, though it may lack some of size 1, and nothing
 // has been or will be summed.
-spec fn Planner.only_rearranges(self, axes: [Axis]) -> Bool {
+spec fn Planner.is_free_of_sums_and_repeats(self, axes: [Axis]) -> Bool {
   has_no_sum_or_repeat(@steps)
     and (every axis in axes { not @holders.has(axis) })
     and (every groups in @inputs {
@@ -62,7 +62,7 @@ pub fn left_to_right(input_count: Size) -> List<Merge> {
 pub fn choose_steps(layout: Layout, sizes: Sizes, merges: [Merge]) -> (List<Step>, List<Int>)
     fails Error {
   claim if succeeds { result.1 == solved_shape(layout.output, sizes) }
-  claim if succeeds and keeps_every_axis(layout, sizes) { has_no_sum_or_repeat(result.0) }
+  claim if succeeds and needs_no_sum_or_repeat(layout, sizes) { has_no_sum_or_repeat(result.0) }
   claim succeeds or fails :too_large(_)
 
   output_axes = layout.output.flatten()
@@ -71,7 +71,9 @@ pub fn choose_steps(layout: Layout, sizes: Sizes, merges: [Merge]) -> (List<Step
   output_shape = planner.shape_of(layout.output)
 
   for merge in merges {
-    invariant if keeps_every_axis(layout, sizes) { planner.only_rearranges(output_axes) }
+    invariant if needs_no_sum_or_repeat(layout, sizes) {
+      planner.is_free_of_sums_and_repeats(output_axes)
+    }
 
     var left = planner.take_operand(merge.into)
     right = planner.take_operand(merge.from)
@@ -104,8 +106,8 @@ fn count_holders(inputs: [List<Group>], output_axes: [Axis]) -> Map<Axis, Int> {
 fn Planner.take_operand(edit self, array: Size) -> Operand fails Error {
   claim succeeds or fails :too_large(_)
   claim every axes: List<Axis> {
-    if succeeds and (old self).only_rearranges(axes) {
-      @only_rearranges(axes) and lacks_only_ones(result.axes, axes, @sizes)
+    if succeeds and (old self).is_free_of_sums_and_repeats(axes) {
+      @is_free_of_sums_and_repeats(axes) and lacks_only_ones(result.axes, axes, @sizes)
     }
   }
 
@@ -228,7 +230,7 @@ fn Planner.reshape(edit self, edit operand: Operand, shape: [Int]) fails Error {
 }
 
 fn Planner.add(edit self, edit operand: Operand, take action: Action, shape: [Int]) fails Error {
-  _ = count(shape)
+  _ = count_or_refuse(shape)
   operand.shape = shape
   @steps.push(Step { array: operand.array, action, shape })
 }
@@ -236,8 +238,8 @@ fn Planner.add(edit self, edit operand: Operand, take action: Action, shape: [In
 fn Planner.shape_of(self, groups: [Group]) -> List<Int> fails Error {
   claim if succeeds { result == solved_shape(groups, @sizes) }
 
-  shape = groups.map(group => count(@sizes_of(group)))
-  _ = count(shape)
+  shape = groups.map(group => count_or_refuse(@sizes_of(group)))
+  _ = count_or_refuse(shape)
   shape
 }
 
@@ -246,8 +248,8 @@ fn Planner.shape_of(self, groups: [Group]) -> List<Int> fails Error {
 fn Planner.batch_shape(self, batch: [Axis], rows: [Axis], columns: [Axis]) -> List<Int>
     fails Error {
   batch_sizes = @sizes_of(batch)
-  matrix: List<Int> = [count(@sizes_of(rows)), count(@sizes_of(columns))]
-  if not batch_sizes.has(0) { _ = count(matrix) }
+  matrix: List<Int> = [count_or_refuse(@sizes_of(rows)), count_or_refuse(@sizes_of(columns))]
+  if not batch_sizes.has(0) { _ = count_or_refuse(matrix) }
   batch_sizes + matrix
 }
 
@@ -257,4 +259,6 @@ fn Planner.sizes_of(self, axes: [Axis]) -> List<Int> {
   axes.map(axis => size_of(axis, @sizes))
 }
 
-fn count(sizes: [Int]) -> Int fails Error { element_count(sizes) else fail :too_large(sizes) }
+fn count_or_refuse(sizes: [Int]) -> Int fails Error {
+  element_count(sizes) else fail :too_large(sizes)
+}

@@ -3,7 +3,7 @@
 
 part of plan_proofs
 
-pub proof fn rearranging_keeps_every_axis(
+pub proof fn rearranging_needs_no_repeat(
   expression: Expression,
   shapes: [List<Int>],
   given: [(Str, Int)],
@@ -12,7 +12,7 @@ pub proof fn rearranging_keeps_every_axis(
 ) {
   require is_solution(expression, shapes, given, layout, solution)
   require has_no_unasked_repeat(expression, shapes)
-  claim if only_rearranges(expression) { keeps_every_axis(layout, solution) }
+  claim if only_rearranges(expression) { needs_no_sum_or_repeat(layout, solution) }
 
   if not only_rearranges(expression) { return }
   covered = longest_covered(expression.inputs, shapes)
