@@ -135,6 +135,6 @@ These rules are proved for either order and any limit. The claims are on `plan` 
 | Sizes that disagree get a true error, and its message, `spans()` and `explain` show each size and place that it rests on, and no other | tests/wrong_sizes.tests, on 7,000 random calls, and tests/group_origins.tests |
 | Planning doesn't panic, and `too_large` is only for a count that doesn't fit | All of those, and tests/huge_sizes.tests |
 | Planning and its errors stay fast | test/large.stet, in both orders, with 100,000 axes in a few inputs, or 100,000 inputs with a few axes in use at once. With many of both, a plan grows with their product. The cheapest order always plans left to right too, to compare them |
-| The example above prints what it says, in a separate project | `sh slow/readme.sh`, which is run by hand |
+| The example above prints what it says | test/readme.sh, and in a separate project `sh slow/readme.sh`, which is run by hand |
 
 The random expressions (tests/helpers/cases.tests) have up to six inputs, five names and four numbers, with ellipses of different lengths and nested parentheses. Others are chains of up to seven groups, whose sizes rest on each other.
