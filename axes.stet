@@ -159,7 +159,11 @@ pub fn plan(
   written = syntax.parse(expression)
   numbers.check_unshared(written)
   laid_out = layout.lay_out(written, input_shapes, given)
+
+  // What the solver may say of the equations is true of the call too.
   proof plan_proofs.stated_uses_are_real(written, input_shapes, given, laid_out)
+
+  // If they have no solution, then no sizes fit.
   proof plan_proofs.no_sizes_fit_if_unsolvable(written, input_shapes, given, laid_out)
   proof plan_proofs.explanations_show_enough(written, input_shapes, given, laid_out)
   solution = solver.solve(laid_out.equations)

@@ -200,17 +200,11 @@ pub proof fn settled_size_is_forced(
   claim size_for(found[at].key) == found[at].value.size
 
   place = equation.axes.find(found[at].key) else return
-  only_place(equation.axes, place)
   last_factor_is_forced(
     equation.axes.map(axis => size_or_one(axis, sizes)),
     equation.axes.map(size_for),
     place,
   )
-}
-
-proof fn only_place(axes: [Axis], at: Int) {
-  require 0 <= at < axes.size, axes.count_of(axes[at]) == 1
-  claim every i, axis in axes { i == at or axis != axes[at] }
 }
 
 proof fn uneven_split_contradicts(equation: Equation, sizes: Sizes) {
