@@ -41,9 +41,13 @@ pub fn check_ranks(patterns: [Pattern], shapes: [List<Int>]) -> Ellipses fails E
     }
 
     check_rank(input, pattern, shapes[input])
-    use = find_ellipsis(input, pattern, shapes[input])
-    if use is some(next) { found.check_lined_up(next) }
-    if covered_count(use) > covered_count(found.longest) { found.longest = use }
+    use = find_ellipsis(input, pattern, shapes[input]) else {
+      found.uses.push(none)
+      continue
+    }
+
+    if found.first_disagreeing(use.sizes) is some(first) { fail :ellipsis_conflict(first, use) }
+    if use.sizes.size > covered_count(found.longest) { found.longest = use }
     found.uses.push(use)
   }
 
@@ -79,13 +83,11 @@ fn find_ellipsis(input: Size, pattern: Pattern, shape: [Int]) -> EllipsisUse? {
 }
 
 // The longest ends with each of the others, so sizes that line up with it line up with them all.
-fn Ellipses.check_lined_up(self, next: EllipsisUse) fails Error {
-  longest = @longest else return
-  if line_up(longest.sizes, next.sizes) { return }
+fn Ellipses.first_disagreeing(self, sizes: [Int]) -> EllipsisUse? {
+  longest = try @longest
+  if line_up(longest.sizes, sizes) { return none }
   for earlier in @uses {
-    if earlier is some(use) and not line_up(use.sizes, next.sizes) {
-      fail :ellipsis_conflict(use, next)
-    }
+    if earlier is some(use) and not line_up(use.sizes, sizes) { return use }
   }
 
   panic("the longest is one of the earlier ones")
